@@ -1,0 +1,36 @@
+// How the child grows. Every length in this program is in centimeters.
+
+pub const last_age = 18
+
+pub type Age = Int where 1 <= it <= last_age
+
+// A thing means something new at each stage. Attention is how many things a year has room for.
+pub table Stage | attention: Int {
+  toddler       | 1
+  little        | 2
+  middle        | 2
+  teen          | 1
+}
+
+pub table stage_at(age: Age) -> Stage {
+  1..=3  => :toddler
+  4..=7  => :little
+  8..=12 => :middle
+  else   => :teen
+}
+
+const heights = [
+  75, 86, 95, 102, 109, 116, 122, 128, 134, 139, 144, 150, 156, 161, 166, 170, 174, 177,
+]
+
+pub fn height_at(age: Age) -> Int { heights[age - 1] }
+
+// How high the fingertips go, with both feet on the floor.
+pub fn stretch_at(age: Age) -> Int { height_at(age) * 6 / 5 }
+
+pub proof fn every_year_reaches_higher(younger: Age, older: Age) {
+  claim if younger < older { stretch_at(younger) < stretch_at(older) }
+}
+
+expect stretch_at(1) == 90 and stretch_at(18) == 212
+expect stage_at(4) != stage_at(11)

@@ -1,0 +1,95 @@
+// The house, and where everything in it has been put.
+import json { Json }
+import ./things { Thing }
+
+pub table Room | label: Str {
+  bedroom      | "bedroom"
+  study        | "study"
+  kitchen      | "kitchen"
+  parlor       | "front room"
+}
+
+// A shelf is any surface that holds one thing. Its x is measured from the room's left wall.
+pub table Shelf  | room: Room | height: Int | x: Int | label: Str {
+  toy_chest      | :bedroom   | 34          | 138    | "toy chest"
+  bed            | :bedroom   | 48          | 72     | "bed"
+  bedroom_sill   | :bedroom   | 110         | 200    | "bedroom windowsill"
+  over_bed       | :bedroom   | 145         | 60     | "shelf over the bed"
+  wardrobe       | :bedroom   | 185         | 306    | "wardrobe"
+  desk           | :study     | 78          | 104    | "desk"
+  low_bookshelf  | :study     | 133         | 300    | "middle bookshelf"
+  over_desk      | :study     | 152         | 92     | "shelf over the desk"
+  high_bookshelf | :study     | 179         | 300    | "high bookshelf"
+  bookcase_top   | :study     | 225         | 300    | "top of the bookcase"
+  crate          | :kitchen   | 28          | 34     | "apple crate"
+  kitchen_table  | :kitchen   | 72          | 118    | "kitchen table"
+  kitchen_sill   | :kitchen   | 118         | 200    | "kitchen windowsill"
+  dresser        | :kitchen   | 158         | 300    | "dresser shelf"
+  dresser_top    | :kitchen   | 220         | 300    | "top of the dresser"
+  armchair       | :parlor    | 42          | 48     | "armchair"
+  cabinet        | :parlor    | 100         | 126    | "cabinet"
+  mantel         | :parlor    | 128         | 300    | "mantelpiece"
+  alcove         | :parlor    | 165         | 204    | "alcove shelf"
+  ledge          | :parlor    | 198         | 116    | "picture ledge"
+}
+
+// Lift is how much higher it puts a child who is old enough to climb it.
+pub table Furniture | label: Str   | lift: Int | from_age: Int {
+  stool             | "stool"      | 30        | 2
+  ladder            | "stepladder" | 60        | 7
+}
+
+pub Room is Json
+pub Shelf is Json
+
+pub type Move = shelve(Thing, Shelf) | carry(Furniture, Room)
+
+// The arrays are in the order of Thing's and Furniture's cases.
+pub type Home { shelves: [Shelf; 14], rooms: [Room; 2] }
+  // No two things share a shelf.
+  claim every a in 0..14 {
+    every b in 0..14 { a == b or @shelves[a] != @shelves[b] }
+  }
+
+pub Home is Json
+
+// The house as it is before the first year.
+pub fn Home.new() -> Home {
+  Home {
+    shelves: [
+      :wardrobe, :kitchen_sill, :bookcase_top, :alcove, :dresser, :low_bookshelf, :high_bookshelf,
+      :bedroom_sill, :cabinet, :desk, :mantel, :kitchen_table, :toy_chest, :dresser_top,
+    ],
+    rooms: [:kitchen, :parlor],
+  }
+}
+
+pub fn Home.shelf_of(self, thing: Thing) -> Shelf { @shelves[Int(thing)] }
+
+pub fn Home.room_of(self, furniture: Furniture) -> Room { @rooms[Int(furniture)] }
+
+pub fn Home.thing_on(self, shelf: Shelf) -> Thing? {
+  Thing.all.first_where(thing => @shelf_of(thing) == shelf)
+}
+
+// A thing that's put on a full shelf changes places with what was there.
+pub fn Home.apply(edit self, move: Move) {
+  claim match move {
+    :shelve(thing, shelf) => @shelf_of(thing) == shelf
+    :carry(furniture, room) => @room_of(furniture) == room
+  }
+
+  match move {
+    :shelve(thing, shelf) => match @shelves.find(shelf) {
+      some(other) => @shelves.swap(Int(thing), other)
+      none => @shelves[Int(thing)] = shelf
+    }
+    :carry(furniture, room) => @rooms[Int(furniture)] = room
+  }
+}
+
+// Counts the things and the furniture that aren't where they were.
+pub fn Home.changes_since(self, earlier: Home) -> Int {
+  Thing.all.count(thing => @shelf_of(thing) != earlier.shelf_of(thing))
+    + Furniture.all.count(furniture => @room_of(furniture) != earlier.room_of(furniture))
+}

@@ -1,0 +1,42 @@
+// What height and furniture allow.
+import ./growth { Age, stretch_at }
+import ./house { Furniture, Home, Room, Shelf }
+
+// The rule as the brief gives it: standing on `step`, or else on the floor, gets a hand to the
+// shelf.
+pub spec fn gets_to(home: Home, age: Age, shelf: Shelf, step: Furniture?) -> Bool {
+  match step {
+    none => shelf.height <= stretch_at(age)
+    some(furniture) => home.room_of(furniture) == shelf.room
+      and age >= furniture.from_age
+      and shelf.height <= stretch_at(age) + furniture.lift
+  }
+}
+
+// What this furniture adds in a room, which is nothing if it's elsewhere or too hard to climb.
+fn lift_from(furniture: Furniture, home: Home, age: Age, room: Room) -> Int {
+  if home.room_of(furniture) == room and age >= furniture.from_age { furniture.lift } else { 0 }
+}
+
+// The highest that the child can get in a room. Furniture can't be stacked.
+pub fn reach_in(home: Home, age: Age, room: Room) -> Int {
+  stretch_at(age) + max(lift_from(:stool, home, age, room), lift_from(:ladder, home, age, room))
+}
+
+pub fn can_reach(home: Home, age: Age, shelf: Shelf) -> Bool {
+  claim result
+    == (gets_to(home, age, shelf, none) or any step: Furniture { gets_to(home, age, shelf, step) })
+
+  shelf.height <= reach_in(home, age, shelf.room)
+}
+
+// The lowest furniture that will do, or none if the floor will.
+pub fn step_for(home: Home, age: Age, shelf: Shelf) -> Furniture? {
+  proved require can_reach(home, age, shelf)
+  claim gets_to(home, age, shelf, result)
+  claim (result is none) == gets_to(home, age, shelf, none)
+
+  gap = shelf.height - stretch_at(age)
+  if gap <= 0 { return none }
+  if gap <= lift_from(:stool, home, age, shelf.room) { :stool } else { :ladder }
+}
