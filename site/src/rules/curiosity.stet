@@ -1,0 +1,55 @@
+// How the child chooses what to investigate.
+import ./growth { Age, stage_at }
+import ./house { Home }
+import ./meaning { Interest, meaning_of }
+import ./memory { Memory, found_at }
+import ./reach { can_reach }
+import ./things { Thing }
+
+const pull_of_the_new = 2
+
+// Leaving a thing on the bed is how you steer someone who can reach everything.
+const pull_of_a_hint = 5
+
+pub fn strength(past: [Memory], interest: Interest) -> Int {
+  past.count(memory => memory.interest() == interest)
+}
+
+// How much the child now cares about what this thing would mean.
+fn interest_in(past: [Memory], age: Age, thing: Thing) -> Int {
+  strength(past, meaning_of(thing, stage_at(age)).interest)
+}
+
+fn appeal(past: [Memory], home: Home, age: Age, thing: Thing) -> Int {
+  novelty = if found_at(past, thing) is none { pull_of_the_new } else { 0 }
+  hint = if home.shelf_of(thing) == :bed { pull_of_a_hint } else { 0 }
+  interest_in(past, age, thing) + novelty + hint
+}
+
+// A thing has nothing more to say until the next stage.
+pub fn is_done_with(past: [Memory], age: Age, thing: Thing) -> Bool {
+  past.any(memory => memory.thing == thing and stage_at(memory.age) == stage_at(age))
+}
+
+fn is_open(past: [Memory], home: Home, age: Age, thing: Thing) -> Bool {
+  can_reach(home, age, home.shelf_of(thing)) and not is_done_with(past, age, thing)
+}
+
+pub fn choose(past: [Memory], home: Home, age: Age) -> Thing? {
+  claim (result is none) == not any thing: Thing { is_open(past, home, age, thing) }
+  claim if result is some(chosen) { is_open(past, home, age, chosen) }
+  claim if result is some(chosen) {
+    every other: Thing {
+      if is_open(past, home, age, other) {
+        appeal(past, home, age, other) <= appeal(past, home, age, chosen)
+      }
+    }
+  }
+
+  favorite(Thing.all.filter(thing => is_open(past, home, age, thing)), past, home, age)
+}
+
+// A tie goes to the higher shelf, since that's the one that has been out of reach the longest.
+fn favorite(things: [Thing], past: [Memory], home: Home, age: Age) -> Thing? {
+  things.max_by(thing => (appeal(past, home, age, thing), home.shelf_of(thing).height))
+}
