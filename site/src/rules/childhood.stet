@@ -5,17 +5,19 @@ import ./growth { Age, last_age, stage_at }
 import ./house { Home }
 import ./meaning { meaning_of }
 import ./memory { Memory }
+import ./mind { combine, is_afraid_of }
 import ./prose { Piece, tell }
 import ./reach { can_reach, gets_to, step_for }
+import ./sequels { sequel_of }
 import ./things { Thing }
 
 spec fn is_found(memories: [Memory], thing: Thing) -> Bool {
   any memory in memories { memory.thing == thing }
 }
 
-spec fn mentions_only_finds(passage: [Piece], memories: [Memory]) -> Bool {
+spec fn mentions_only_finds(passage: [Piece], past: [Memory], in_hand: Thing) -> Bool {
   every piece in passage {
-    if piece.thing is some(thing) { is_found(memories, thing) }
+    if piece.thing is some(thing) { thing == in_hand or is_found(past, thing) }
   }
 }
 
@@ -35,8 +37,11 @@ pub type Childhood { pub readonly homes: List<Home>, pub readonly memories: List
   claim every i, later in @memories {
     later.is_discovery == every earlier in @memories[..i] { earlier.thing != later.thing }
   }
-  // A memory mentions only what had been found by then.
-  claim every i, memory in @memories { mentions_only_finds(memory.story, @memories[..i + 1]) }
+  // A memory mentions only its own thing, and those of earlier memories.
+  claim every i, memory in @memories {
+    mentions_only_finds(memory.story, @memories[..i], memory.thing)
+      and mentions_only_finds(memory.sequel, @memories[..i], memory.thing)
+  }
 
 pub fn Childhood.new() -> Childhood { Childhood { homes: [], memories: [] } }
 
@@ -61,18 +66,35 @@ pub fn Childhood.live_a_year(edit self, home: Home) {
 
 fn investigate(past: [Memory], home: Home, age: Age, thing: Thing) -> Memory {
   proved require can_reach(home, age, home.shelf_of(thing))
+  claim mentions_only_finds(result.story, past, thing)
+  claim mentions_only_finds(result.sequel, past, thing)
 
   shelf = home.shelf_of(thing)
   meaning = meaning_of(thing, stage_at(age))
-  known = past.map(memory => memory.thing) + [thing]
+  at_hand = things_at_hand(past, home, age, thing)
+  welcome = at_hand.filter(other => not is_afraid_of(past, other))
+  combination = combine(past, age, thing, at_hand)
   Memory {
     age,
     thing,
     shelf,
     step: step_for(home, age, shelf),
     is_discovery: past.all(memory => memory.thing != thing),
-    story: tell([meaning.story, meaning.echo], known),
+    story: tell([meaning.story, meaning.echo], welcome),
+    combination,
+    sequel: if combination is some(made) { tell([sequel_of(made)], at_hand) } else { [] },
   }
+}
+
+// The things that a memory of `in_hand` may bring in. One that has been put out of reach again is
+// left out, or the child would be playing with it on the top shelf.
+fn things_at_hand(past: [Memory], home: Home, age: Age, in_hand: Thing) -> List<Thing> {
+  claim every thing in result { thing == in_hand or is_found(past, thing) }
+
+  Thing.all.filter(thing => {
+    is_known = thing == in_hand or past.any(memory => memory.thing == thing)
+    is_known and can_reach(home, age, home.shelf_of(thing))
+  })
 }
 
 // The childhood that these homes give, one for each year.

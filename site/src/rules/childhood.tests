@@ -53,7 +53,7 @@ test "the words of a memory never name a thing before it's found" (years: [[Move
   var seen = List<Thing>()
   for memory in raised_by(years.map(moves => moves.map(move => move))).memories {
     seen.push(memory.thing)
-    named = named_in(plain_text(memory.story))
+    named = named_in(plain_text(memory.story + memory.sequel))
     expect named.has(memory.thing) and named.all(thing => seen.has(thing))
   }
 }

@@ -3,6 +3,7 @@ import ./growth { Age, stage_at }
 import ./house { Home }
 import ./meaning { Interest, meaning_of }
 import ./memory { Memory, found_at }
+import ./mind { is_afraid_of, strength }
 import ./reach { can_reach }
 import ./things { Thing }
 
@@ -10,10 +11,6 @@ const pull_of_the_new = 2
 
 // Leaving a thing on the bed is how you steer someone who can reach everything.
 const pull_of_a_hint = 5
-
-pub fn strength(past: [Memory], interest: Interest) -> Int {
-  past.count(memory => memory.interest() == interest)
-}
 
 // How much the child now cares about what this thing would mean.
 fn interest_in(past: [Memory], age: Age, thing: Thing) -> Int {
@@ -32,7 +29,9 @@ pub fn is_done_with(past: [Memory], age: Age, thing: Thing) -> Bool {
 }
 
 fn is_open(past: [Memory], home: Home, age: Age, thing: Thing) -> Bool {
-  can_reach(home, age, home.shelf_of(thing)) and not is_done_with(past, age, thing)
+  can_reach(home, age, home.shelf_of(thing))
+    and not is_done_with(past, age, thing)
+    and not is_afraid_of(past, thing)
 }
 
 pub fn choose(past: [Memory], home: Home, age: Age) -> Thing? {

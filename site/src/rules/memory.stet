@@ -1,4 +1,5 @@
 // A memory is one time that the child got hold of one thing.
+import ./combinations { Combination }
 import ./growth { Age, stage_at }
 import ./house { Furniture, Shelf }
 import ./meaning { Interest, meaning_of }
@@ -12,6 +13,9 @@ pub data Memory {
   step: Furniture?,
   is_discovery: Bool,
   story: Passage,
+  // What came of putting this thing together with an earlier one, if anything did.
+  combination: Combination?,
+  sequel: Passage,
 }
 
 pub fn Memory.interest(self) -> Interest { meaning_of(@thing, stage_at(@age)).interest }

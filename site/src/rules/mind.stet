@@ -1,0 +1,63 @@
+// What's on the child's mind. None of it is stored: it all follows from the memories so far.
+import ./combinations { Combination, Outcome }
+import ./growth { Age }
+import ./meaning { Interest }
+import ./memory { Memory }
+import ./things { Thing }
+import ./worries { Worry }
+
+fn led_to(memory: Memory, outcome: Outcome) -> Bool { memory.combination?.outcome == outcome }
+
+// An interest grows by one for each thing that feeds it, and by two for each combination.
+pub fn strength(past: [Memory], interest: Interest) -> Int {
+  past.count(memory => memory.interest() == interest)
+    + 2 * past.count(memory => led_to(memory, :kindles(interest)))
+}
+
+pub fn open_worries(past: [Memory]) -> List<Worry> {
+  Worry.all.filter(
+    worry => past.any(memory => led_to(memory, :raises(worry))) and not is_settled(past, worry)
+  )
+}
+
+fn is_settled(past: [Memory], worry: Worry) -> Bool {
+  past.any(memory => led_to(memory, :settles(worry)))
+}
+
+// While a fear lasts, the child keeps away from both of the things that caused it.
+pub fn is_afraid_of(past: [Memory], thing: Thing) -> Bool {
+  past.any(memory => {
+    cause = memory.combination else return false
+    :raises(worry) = cause.outcome else return false
+    worry.kind == :fear and cause.involves(thing) and not is_settled(past, worry)
+  })
+}
+
+// What comes of investigating `thing`, given the things that are both found and within reach.
+pub fn combine(past: [Memory], age: Age, thing: Thing, at_hand: [Thing]) -> Combination? {
+  claim if result is some(made) { at_hand.has(made.first) and at_hand.has(made.second) }
+  claim if result is some(made) {
+    every memory in past { memory.combination != made }
+  }
+
+  Combination.all.first_where(
+    combination => combination.involves(thing)
+      and at_hand.has(combination.first)
+      and at_hand.has(combination.second)
+      and is_due(past, age, combination)
+      and dares(past, combination)
+  )
+}
+
+fn is_due(past: [Memory], age: Age, combination: Combination) -> Bool {
+  if age < combination.from or age > combination.until { return false }
+  if past.any(memory => memory.combination == combination) { return false }
+  needed = combination.follows() else return true
+  past.any(memory => memory.age < age and led_to(memory, needed))
+}
+
+// A frightening thing is only picked up again to get over the fear.
+fn dares(past: [Memory], combination: Combination) -> Bool {
+  if combination.outcome is :settles(worry) and worry.kind == :fear { return true }
+  not is_afraid_of(past, combination.first) and not is_afraid_of(past, combination.second)
+}
