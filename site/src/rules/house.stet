@@ -23,7 +23,7 @@ pub table Shelf  | room: Room | height: Int | x: Int | label: Str {
   bookcase_top   | :study     | 225         | 300    | "top of the bookcase"
   crate          | :kitchen   | 28          | 34     | "apple crate"
   kitchen_table  | :kitchen   | 72          | 118    | "kitchen table"
-  kitchen_sill   | :kitchen   | 118         | 200    | "kitchen windowsill"
+  kitchen_sill   | :kitchen   | 118         | 196    | "kitchen windowsill"
   dresser        | :kitchen   | 158         | 300    | "dresser shelf"
   dresser_top    | :kitchen   | 220         | 300    | "top of the dresser"
   armchair       | :parlor    | 42          | 48     | "armchair"
