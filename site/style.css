@@ -14,7 +14,9 @@
   --font-size: 1.0625rem;
 }
 
-body {
+html,
+body,
+.light {
   background: var(--paper);
   color: var(--ink);
 }
@@ -46,4 +48,53 @@ body {
 .paper-kitchen { fill: url(#paper-kitchen) }
 .paper-parlor { fill: url(#paper-parlor) }
 
-main { display: flex; flex-wrap: wrap }
+.thing-icon {
+  flex: none;
+  width: 2.25rem;
+}
+
+/* The doorframe, the house and the notebook stand side by side, and the house fits the window. */
+.layout {
+  display: grid;
+  grid-template:
+    "door house year" auto
+    "door house mind" 1fr
+    / clamp(10rem, 13.5vw, 25dvh) minmax(0, max(36rem, 107dvh)) clamp(18rem, 23vw, 25rem);
+  justify-content: center;
+  gap: 0 1.25rem;
+  padding: 0.75rem 1rem;
+}
+
+.eyebrow {
+  color: var(--pencil);
+  font-size: 0.78rem;
+  font-weight: 600;
+  letter-spacing: 0.09em;
+  text-transform: uppercase;
+}
+
+@media (max-width: 68rem) {
+  .layout {
+    grid-template:
+      "house house" auto
+      "door year" auto
+      "door mind" 1fr
+      / 13rem minmax(0, 34rem);
+    gap: 1rem 1.5rem;
+    padding-bottom: 11rem;
+  }
+}
+
+@media (max-width: 40rem) {
+  .layout {
+    grid-template: "year" "house" "mind" "door" / minmax(0, 28rem);
+    padding-inline: 0.75rem;
+  }
+}
+
+@media (prefers-reduced-motion: reduce) {
+  * {
+    animation: none !important;
+    transition: none !important;
+  }
+}

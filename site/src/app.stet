@@ -1,22 +1,18 @@
-import ./art/furnished { Contents }
-import ./art/rooms { RoomArt, Wallpapers }
-import ./rules/house { Home, Room }
+import widgets/toasts
+import widgets/tooltips
+import ./art/rooms { Wallpapers }
+import ./play
+import ./views/house { House }
+import ./views/year { Year }
 
 view Page() {
-  <main>
+  <div class="light" on.keydown.escape={play.put_down()}>
+    <main class="layout">
+      <House/>
+      <Year/>
+    </main>
     <Wallpapers/>
-    for room in Room.all {
-      <svg
-        class="ink"
-        id="room-{room.name}"
-        viewBox="0 -270 360 284"
-        width="500"
-        role="img"
-        aria-label={room.label}
-      >
-        <RoomArt room={room}/>
-        <Contents home={Home()} room={room}/>
-      </svg>
-    }
-  </main>
+    <tooltips.Tooltips/>
+    <toasts.ToastList/>
+  </div>
 }

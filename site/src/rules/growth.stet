@@ -28,9 +28,19 @@ pub fn height_at(age: Age) -> Int { heights[age - 1] }
 // How high the fingertips go, with both feet on the floor.
 pub fn stretch_at(age: Age) -> Int { height_at(age) * 6 / 5 }
 
+// The age at which this height can first be reached from the floor, if it ever can.
+pub fn age_to_reach(height: Int) -> Age? {
+  for age in 1..=last_age {
+    if stretch_at(age) >= height { return age }
+  }
+
+  none
+}
+
 pub proof fn every_year_reaches_higher(younger: Age, older: Age) {
   claim if younger < older { stretch_at(younger) < stretch_at(older) }
 }
 
 expect stretch_at(1) == 90 and stretch_at(18) == 212
+expect age_to_reach(90) == 1 and age_to_reach(91) == 2 and age_to_reach(213) is none
 expect stage_at(4) != stage_at(11)

@@ -42,6 +42,22 @@ pub table Furniture | label: Str   | lift: Int | from_age: Int {
 pub Room is Json
 pub Shelf is Json
 
+pub type Movable = thing(Thing) | furniture(Furniture)
+
+pub fn Movable.label(self) -> Text {
+  match self {
+    :thing(thing) => thing.label
+    :furniture(furniture) => furniture.label
+  }
+}
+
+pub fn Movable.name(self) -> Text {
+  match self {
+    :thing(thing) => thing.name
+    :furniture(furniture) => furniture.name
+  }
+}
+
 pub type Move = shelve(Thing, Shelf) | carry(Furniture, Room)
 
 // The arrays are in the order of Thing's and Furniture's cases.

@@ -1,0 +1,44 @@
+// The page's state. Only the parent's choices are saved, and the childhood follows from them.
+import json { Json }
+import storage
+import widgets/toasts
+import ./rules/childhood { raised_in }
+import ./rules/game { Game }
+import ./rules/house { Movable, Move }
+
+data Saved { game: Game = Game() }
+Saved is Json
+
+live store = storage.slot("childhood", Saved {}, on.outside_change: put_down())
+
+pub live current = @store.value.game
+pub live home = @current.home
+pub live age = @current.age()
+pub live is_over = @current.is_over()
+
+live years = @current.years
+pub live past = raised_in(@years)
+
+// What the parent has picked up. It stays on its shelf until it's put somewhere else.
+pub var held: Movable? = none
+
+pub fn pick_up(movable: Movable) { @held = movable }
+
+pub fn put_down() { @held = none }
+
+pub fn rearrange(move: Move) {
+  put_down()
+  if not @store.change(saved => saved.game.rearrange(move)) {
+    toasts.show("You can move only three things a year. Put one back to move another.")
+  }
+}
+
+pub fn put_everything_back() {
+  put_down()
+  @store.change(saved => saved.game.put_everything_back())
+}
+
+pub fn pass_a_year() {
+  put_down()
+  @store.change(saved => saved.game.pass_a_year())
+}

@@ -1,0 +1,127 @@
+// One room to arrange. It's a drawing, with a real button laid over each thing and each free place.
+import ../art/furnished { Contents, spot_for }
+import ../art/rooms { RoomArt, floor_depth, room_height, room_width }
+import ../captions { capitalized, furniture_status, thing_status }
+import ../play
+import ../rules/house { Furniture, Movable, Move, Room, Shelf }
+import ../rules/reach { reach_in }
+
+// Part of a room, in centimeters. Its x is its middle, and its base is a height above the floor.
+data Area { x: Int, base: Int, width: Int, height: Int }
+
+const whole_floor = Area { x: 208, base: 0, width: 96, height: 70 }
+
+fn area_above(shelf: Shelf) -> Area {
+  Area { x: shelf.x, base: shelf.height - 2, width: 50, height: 44 }
+}
+
+fn area_around(furniture: Furniture) -> Area {
+  Area { x: spot_for(furniture), base: -4, width: 42, height: furniture.lift + 10 }
+}
+
+pub view RoomView(room: Room) {
+  <div class="room" id="room-{room.name}" role="group" aria-label={capitalized(room.label)}>
+    <svg
+      class="ink"
+      viewBox="0 {-room_height} {room_width} {room_height + floor_depth}"
+      aria-hidden="true"
+    >
+      <RoomArt room={room}/>
+      if not play.is_over { <ReachLine reach={reach_in(play.home, play.age, room)}/> }
+      <Contents home={play.home} room={room}/>
+    </svg>
+    if not play.is_over { <Buttons room={room}/> }
+  </div>
+}
+
+// Everything above the line is in a haze.
+view ReachLine(reach: Int) {
+  <g class="reach" style.translate="0 {-reach}px">
+    <rect class="haze" y={-room_height} width={room_width} height={room_height}/>
+    <path d="M 0 0 H {room_width}"/>
+    <text x="4" y={if reach > 250 { 14 } else { -4 }}>
+      "{reach} cm"
+    </text>
+  </g>
+}
+
+view Buttons(room: Room) {
+  for shelf in Shelf.all {
+    if shelf.room != room { continue }
+    if play.home.thing_on(shelf) is some(thing) {
+      <Handle
+        movable={:thing(thing)}
+        area={area_above(shelf)}
+        place="on the {shelf.label}"
+        status={thing_status(play.past.memories, play.home, play.age, thing)}
+      />
+    } else if play.held is some(:thing(thing)) {
+      <Vacancy
+        move={:shelve(thing, shelf)}
+        area={area_above(shelf)}
+        label="Put it on the {shelf.label}"
+      />
+    }
+  }
+  for furniture in Furniture.all {
+    if play.home.room_of(furniture) == room {
+      <Handle
+        movable={:furniture(furniture)}
+        area={area_around(furniture)}
+        place="in the {room.label}"
+        status={furniture_status(play.age, furniture)}
+      />
+    } else if play.held == Movable.furniture(furniture) {
+      <Vacancy
+        move={:carry(furniture, room)}
+        area={whole_floor}
+        label="Carry it to the {room.label}"
+      />
+    }
+  }
+}
+
+view Handle(movable: Movable, area: Area, place: Str, status: Str) {
+  live is_held = play.held == movable
+  live name = capitalized(movable.label())
+
+  <Spot
+    area={area}
+    id="handle-{movable.name()}"
+    aria-label={@name}
+    aria-pressed={@is_held}
+    data-tip="{@name}, {place}. {status}"
+    on.click={if @is_held { play.put_down() } else { play.pick_up(movable) }}
+  />
+}
+
+view Vacancy(move: Move, area: Area, label: Str) {
+  // This button goes once it's used, so the focus follows what was moved.
+  fn use() {
+    moved = play.held else return
+    play.rearrange(move)
+    Window.focus("handle-{moved.name()}")
+  }
+
+  <Spot
+    area={area}
+    class="vacancy"
+    class.refused={not play.current.allows(move)}
+    aria-label={label}
+    data-tip={label}
+    on.click={use()}
+  />
+}
+
+view Spot(area: Area, ...button) {
+  across = 100.0 / F64(room_width)
+  up = 100.0 / F64(room_height + floor_depth)
+  <button
+    ...
+    class="plain spot"
+    style.left="{F64(area.x - area.width / 2) * across}%"
+    style.bottom="{F64(area.base + floor_depth) * up}%"
+    style.width="{F64(area.width) * across}%"
+    style.height="{F64(area.height) * up}%"
+  ></button>
+}

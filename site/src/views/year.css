@@ -1,0 +1,52 @@
+.year {
+  grid-area: year;
+  display: grid;
+  gap: 0.7rem;
+  align-content: start;
+}
+
+h2 {
+  font-size: 2rem;
+  font-weight: 500;
+  line-height: 1.1;
+  overflow-wrap: anywhere;
+}
+
+.controls {
+  display: grid;
+  gap: 0.5rem;
+  padding: 0.8rem 0.9rem;
+  border: 1px solid #dccdb2;
+  border-radius: 0.6rem;
+  background: var(--sheet);
+  font-size: 0.98rem;
+  line-height: 1.3;
+}
+
+/* There's room for the longest note, so that the buttons stay put. */
+.hand { min-height: 4lh }
+
+.hand p { margin: 0 }
+
+.moves {
+  display: flex;
+  justify-content: space-between;
+  align-items: baseline;
+  font-weight: 600;
+}
+
+@media (max-width: 68rem) {
+  .controls {
+    position: fixed;
+    z-index: 2;
+    inset: auto 0 0;
+    max-width: 34rem;
+    margin-inline: auto;
+    gap: 0.3rem;
+    padding-block: 0.5rem;
+    border-radius: 0.8rem 0.8rem 0 0;
+    box-shadow: 0 -0.2rem 1rem #46362d33;
+  }
+
+  .hand { min-height: 0 }
+}

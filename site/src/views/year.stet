@@ -1,0 +1,50 @@
+// The year that's being arranged, and its controls.
+import ../captions { capitalized, furniture_status, thing_status }
+import ../play
+import ../rules/game { moves_a_year }
+import ../rules/growth { height_at, stretch_at }
+
+pub view Year() {
+  <section class="year" aria-label="This year">
+    <hgroup>
+      <h2>"Age {play.age}"</h2>
+      <p>"{height_at(play.age)} cm tall, and can reach {stretch_at(play.age)} cm"</p>
+    </hgroup>
+    <Controls/>
+  </section>
+}
+
+view Controls() {
+  live moves_left = play.current.moves_left()
+
+  <div class="controls">
+    <div class="hand" role="status"><Hand/></div>
+    <div class="moves">
+      <span id="moves-left">"{@moves_left.with_noun("move", "moves")} left"</span>
+      <button
+        class="link"
+        disabled={@moves_left == moves_a_year}
+        on.click={play.put_everything_back()}
+      >
+        "Put everything back"
+      </button>
+    </div>
+    <button class="primary" on.click={play.pass_a_year()}>"Let the year go by"</button>
+  </div>
+}
+
+view Hand() {
+  match play.held {
+    none => <p>
+      "Pick something up, and choose where it goes. Anything that stands below the dashed line is within reach."
+    </p>
+    some(:thing(thing)) => {
+      <p><strong>"{capitalized(thing.label)}. "</strong><em>{thing.note}</em></p>
+      <p id="prospect">{thing_status(play.past.memories, play.home, play.age, thing)}</p>
+    }
+    some(:furniture(furniture)) => {
+      <p><strong>"{capitalized(furniture.label)}."</strong></p>
+      <p id="prospect">{furniture_status(play.age, furniture)}</p>
+    }
+  }
+}
