@@ -5,7 +5,7 @@ import ./rules/house { Furniture, Home }
 import ./rules/meaning { meaning_of }
 import ./rules/memory { Memory, found_at }
 import ./rules/mind { is_afraid_of }
-import ./rules/reach { reach_in }
+import ./rules/reach { gap_to }
 import ./rules/things { Thing }
 
 pub fn capitalized(label: Str) -> Text { label[..1].upper_ascii() + label[1..] }
@@ -23,7 +23,7 @@ pub fn thing_status(past: [Memory], home: Home, age: Age, thing: Thing) -> Text 
 
 fn prospect(past: [Memory], home: Home, age: Age, thing: Thing) -> Text {
   shelf = home.shelf_of(thing)
-  gap = shelf.height - reach_in(home, age, shelf.room)
+  gap = gap_to(home, age, thing)
   if gap > 0 {
     until = age_to_reach(shelf.height)
       else return "Out of reach by {gap} cm, and will always take a climb."
@@ -49,4 +49,19 @@ pub fn furniture_status(age: Age, furniture: Furniture) -> Text {
   } else {
     "It adds {furniture.lift} cm of reach in its room."
   }
+}
+
+// The rules are taught a line at a time, in the years when they start to matter.
+pub table advice_at(age: Age) -> Str {
+  1       => "Pick something up and choose a shelf for it. Those below the dashed line are in reach."
+  2       => "Climbing has been invented. The stool raises the line in any room that you carry it to."
+  3       => "Two things that have been found, and are both in reach, can add up to something more."
+  4       => "Everything means something new now, and there's time for two things a year."
+  5 or 6  => "Children follow their interests, with a soft spot for whatever is new."
+  7       => "The stepladder can be climbed now. Do you remember where you left it?"
+  8       => "Everything means something new again. Anything with writing on it will be read."
+  9..=12  => "A thing that's left on the bed is hard to ignore."
+  13      => "Everything is new once more, but a teenager has time for only one thing a year."
+  14..=17 => "There's little left that you can hide. You can still leave something on the bed."
+  else    => "This is the last year. Is there anything that you'd like to be found?"
 }

@@ -2,11 +2,14 @@
 import json { Json }
 import storage
 import widgets/toasts
+import ./art/child { Look }
 import ./rules/childhood { raised_in }
 import ./rules/game { Game }
 import ./rules/house { Movable, Move }
 
-data Saved { game: Game = Game() }
+pub const default_name = "Wren"
+
+data Saved { game: Game = Game(), name: Text = "", look: Look = :mop }
 Saved is Json
 
 live store = storage.slot("childhood", Saved {}, on.outside_change: put_down())
@@ -19,8 +22,19 @@ pub live is_over = @current.is_over()
 live years = @current.years
 pub live past = raised_in(@years)
 
+// What the year would bring if it went by now.
+pub live coming = @past.next_year(@home)
+
+pub live look = @store.value.look
+pub live typed_name = @store.value.name
+pub live name: Text = if @typed_name.is_blank() { default_name } else { @typed_name.trim() }
+
 // What the parent has picked up. It stays on its shelf until it's put somewhere else.
 pub var held: Movable? = none
+
+pub fn set_name(text: Str) { @store.change(saved => saved.name = text) }
+
+pub fn set_look(chosen: Look) { @store.change(saved => saved.look = chosen) }
 
 pub fn pick_up(movable: Movable) { @held = movable }
 

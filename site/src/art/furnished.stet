@@ -1,5 +1,5 @@
 // A room with everything that has been put in it.
-import ../rules/house { Furniture, Home, Room }
+import ../rules/house { Furniture, Home, Room, Shelf }
 import ../rules/things { Thing }
 import ./movables { FurnitureArt, ThingArt }
 
@@ -19,4 +19,20 @@ pub view Contents(home: Home, room: Room) {
     if shelf.room != room { continue }
     <g transform="translate({shelf.x} {-shelf.height})"><ThingArt thing={thing}/></g>
   }
+}
+
+// Where the child stands to get at a shelf, which is beside it, toward the middle of the room.
+pub fn standing_spot(shelf: Shelf) -> Int {
+  if shelf.x > 190 { shelf.x - 36 } else { shelf.x + 36 }
+}
+
+pub view Sparkles(x: Int, base: Int) {
+  <g class="sparkles" transform="translate({x} {-base})">
+    for (across, up, size) in [(-22, 32, 1.0), (22, 38, 0.8), (26, 14, 0.6)] key across {
+      <path
+        transform="translate({across} {-up}) scale({size})"
+        d="M 0 -8 q 1 7 8 8 q -7 1 -8 8 q -1 -7 -8 -8 q 7 -1 8 -8"
+      />
+    }
+  </g>
 }

@@ -64,6 +64,14 @@ pub fn Childhood.live_a_year(edit self, home: Home) {
   }
 }
 
+// The memories that a year in this home would add. There are none once the child has grown up.
+pub fn Childhood.next_year(self, home: Home) -> List<Memory> {
+  if @homes.size == last_age { return [] }
+  var imagined = copy self
+  imagined.live_a_year(home)
+  imagined.memories[@memories.size..]
+}
+
 fn investigate(past: [Memory], home: Home, age: Age, thing: Thing) -> Memory {
   proved require can_reach(home, age, home.shelf_of(thing))
   claim mentions_only_finds(result.story, past, thing)

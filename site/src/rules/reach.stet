@@ -1,6 +1,7 @@
 // What height and furniture allow.
 import ./growth { Age, stretch_at }
 import ./house { Furniture, Home, Room, Shelf }
+import ./things { Thing }
 
 // The rule as the brief gives it: standing on `step`, or else on the floor, gets a hand to the
 // shelf.
@@ -28,6 +29,16 @@ pub fn can_reach(home: Home, age: Age, shelf: Shelf) -> Bool {
     == (gets_to(home, age, shelf, none) or any step: Furniture { gets_to(home, age, shelf, step) })
 
   shelf.height <= reach_in(home, age, shelf.room)
+}
+
+// How far a thing is above the child's reach. It's within reach if that's zero or less.
+pub fn gap_to(home: Home, age: Age, thing: Thing) -> Int {
+  shelf = home.shelf_of(thing)
+  shelf.height - reach_in(home, age, shelf.room)
+}
+
+pub fn just_out_of_reach(home: Home, age: Age) -> Thing? {
+  Thing.all.filter(thing => gap_to(home, age, thing) > 0).min_by(thing => gap_to(home, age, thing))
 }
 
 // The lowest furniture that will do, or none if the floor will.

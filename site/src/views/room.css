@@ -1,6 +1,7 @@
 .room { position: relative }
 
-.reach { transition: translate 0.7s ease-in-out }
+.reach,
+.wanderer { transition: translate 0.7s ease-in-out }
 
 .reach path {
   stroke: var(--brick);

@@ -1,5 +1,6 @@
 // One room to arrange. It's a drawing, with a real button laid over each thing and each free place.
-import ../art/furnished { Contents, spot_for }
+import ../art/child { Child }
+import ../art/furnished { Contents, Sparkles, spot_for, standing_spot }
 import ../art/rooms { RoomArt, floor_depth, room_height, room_width }
 import ../captions { capitalized, furniture_status, thing_status }
 import ../play
@@ -28,6 +29,7 @@ pub view RoomView(room: Room) {
     >
       <RoomArt room={room}/>
       if not play.is_over { <ReachLine reach={reach_in(play.home, play.age, room)}/> }
+      if not play.is_over { <Temptations room={room}/> }
       <Contents home={play.home} room={room}/>
     </svg>
     if not play.is_over { <Buttons room={room}/> }
@@ -43,6 +45,32 @@ view ReachLine(reach: Int) {
       "{reach} cm"
     </text>
   </g>
+}
+
+// The things that the child has an eye on sparkle, and the child stands by the first of them.
+view Temptations(room: Room) {
+  if play.coming.first()?.shelf is some(shelf) {
+    if shelf.room == room {
+      x = standing_spot(shelf)
+      <g class="wanderer" style.translate="{x}px 0">
+        <Child
+          age={play.age}
+          look={play.look}
+          mood={:curious}
+          pose={:reaching((shelf.x - x) * 2 / 3, shelf.height + 6)}
+        />
+      </g>
+    }
+  } else if room == :bedroom {
+    <g transform="translate(262 0)">
+      <Child age={play.age} look={play.look} mood={:glad} pose={:standing}/>
+    </g>
+  }
+  for memory in play.coming key memory.thing {
+    if memory.shelf.room == room {
+      <Sparkles x={memory.shelf.x} base={memory.shelf.height}/>
+    }
+  }
 }
 
 view Buttons(room: Room) {

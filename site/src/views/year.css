@@ -12,6 +12,17 @@ h2 {
   overflow-wrap: anywhere;
 }
 
+.outlook {
+  display: grid;
+  grid-template-columns: auto 1fr;
+  align-items: baseline;
+  gap: 0.1rem 0.6rem;
+  margin: 0;
+  font-size: 1rem;
+}
+
+.outlook > * { margin: 0 }
+
 .controls {
   display: grid;
   gap: 0.5rem;

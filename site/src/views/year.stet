@@ -1,17 +1,38 @@
 // The year that's being arranged, and its controls.
-import ../captions { capitalized, furniture_status, thing_status }
+import ../captions { advice_at, capitalized, furniture_status, thing_status }
 import ../play
 import ../rules/game { moves_a_year }
 import ../rules/growth { height_at, stretch_at }
+import ../rules/reach { gap_to, just_out_of_reach }
+import ./welcome { Welcome }
 
 pub view Year() {
   <section class="year" aria-label="This year">
     <hgroup>
-      <h2>"Age {play.age}"</h2>
+      <h2>"{play.name} at {play.age}"</h2>
       <p>"{height_at(play.age)} cm tall, and can reach {stretch_at(play.age)} cm"</p>
     </hgroup>
+    if play.past.homes.is_empty() { <Welcome/> }
+    <Outlook/>
     <Controls/>
   </section>
+}
+
+view Outlook() {
+  <dl class="outlook">
+    <dt class="eyebrow">"Has an eye on"</dt>
+    <dd id="eyeing">
+      if play.coming.is_empty() {
+        "Nothing that's in reach"
+      } else {
+        {capitalized(play.coming.map(memory => memory.thing.label).join(", "))}
+      }
+    </dd>
+    if just_out_of_reach(play.home, play.age) is some(thing) {
+      <dt class="eyebrow">"Just misses"</dt>
+      <dd id="missing">"{capitalized(thing.label)}, by {gap_to(play.home, play.age, thing)} cm"</dd>
+    }
+  </dl>
 }
 
 view Controls() {
@@ -35,9 +56,7 @@ view Controls() {
 
 view Hand() {
   match play.held {
-    none => <p>
-      "Pick something up, and choose where it goes. Anything that stands below the dashed line is within reach."
-    </p>
+    none => <p>{advice_at(play.age)}</p>
     some(:thing(thing)) => {
       <p><strong>"{capitalized(thing.label)}. "</strong><em>{thing.note}</em></p>
       <p id="prospect">{thing_status(play.past.memories, play.home, play.age, thing)}</p>
