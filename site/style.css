@@ -48,6 +48,13 @@ body,
 .paper-kitchen { fill: url(#paper-kitchen) }
 .paper-parlor { fill: url(#paper-parlor) }
 
+.interest-music { --tone: #8553a8 }
+.interest-nature { --tone: #47803f }
+.interest-faraway { --tone: #2b74a8 }
+.interest-making { --tone: #a8620f }
+.interest-stories { --tone: #1d8079 }
+.interest-family { --tone: #c04468 }
+
 .thing-icon {
   flex: none;
   width: 2.25rem;

@@ -3,6 +3,7 @@ import widgets/tooltips
 import ./art/rooms { Wallpapers }
 import ./play
 import ./views/house { House }
+import ./views/scene { Scene }
 import ./views/year { Year }
 
 view Page() {
@@ -11,6 +12,7 @@ view Page() {
       <House/>
       <Year/>
     </main>
+    if play.scene is some(age) { <Scene age={age}/> }
     <Wallpapers/>
     <tooltips.Tooltips/>
     <toasts.ToastList/>

@@ -5,6 +5,7 @@ import widgets/toasts
 import ./art/child { Look }
 import ./rules/childhood { raised_in }
 import ./rules/game { Game }
+import ./rules/growth { Age }
 import ./rules/house { Movable, Move }
 
 pub const default_name = "Wren"
@@ -12,7 +13,7 @@ pub const default_name = "Wren"
 data Saved { game: Game = Game(), name: Text = "", look: Look = :mop }
 Saved is Json
 
-live store = storage.slot("childhood", Saved {}, on.outside_change: put_down())
+live store = storage.slot("childhood", Saved {}, on.outside_change: let_go())
 
 pub live current = @store.value.game
 pub live home = @current.home
@@ -31,6 +32,9 @@ pub live name: Text = if @typed_name.is_blank() { default_name } else { @typed_n
 
 // What the parent has picked up. It stays on its shelf until it's put somewhere else.
 pub var held: Movable? = none
+
+// The year whose memories are open.
+pub var scene: Age? = none
 
 pub fn set_name(text: Str) { @store.change(saved => saved.name = text) }
 
@@ -55,4 +59,17 @@ pub fn put_everything_back() {
 pub fn pass_a_year() {
   put_down()
   @store.change(saved => saved.game.pass_a_year())
+  open_scene(@years.size)
+}
+
+pub fn open_scene(year: Int) {
+  if year <= @years.size { @scene = Age.of(year) }
+}
+
+pub fn close_scene() { @scene = none }
+
+// Whatever was held or open may belong to a game that has now gone.
+fn let_go() {
+  put_down()
+  close_scene()
 }

@@ -31,13 +31,13 @@ data Figure { height: F64, head: F64, shoulder: F64, hip: F64, girth: F64, arm: 
 // A baby is mostly head, and a teenager is mostly leg.
 fn figure_at(age: Age) -> Figure {
   height = F64(height_at(age))
-  head = 10.0 + height * 0.03
+  head = 10.5 + height * 0.034
   shoulder = height - 2.0 * head - 5.0
   Figure {
     height,
     head,
     shoulder,
-    hip: shoulder * (0.26 + height * 0.0018),
+    hip: shoulder * (0.34 + height * 0.0015),
     girth: 7.0 + height * 0.055,
     arm: F64(stretch_at(age)) - shoulder - 4.0,
   }

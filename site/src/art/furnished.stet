@@ -9,12 +9,17 @@ pub table spot_for(furniture: Furniture) -> Int {
   :ladder => 230
 }
 
-pub view Contents(home: Home, room: Room) {
-  for furniture in Furniture.all {
+pub view Contents(
+  home: Home,
+  room: Room,
+  things: [Thing] = Thing.all,
+  pieces: [Furniture] = Furniture.all,
+) {
+  for furniture in pieces {
     if home.room_of(furniture) != room { continue }
     <g transform="translate({spot_for(furniture)} 0)"><FurnitureArt furniture={furniture}/></g>
   }
-  for thing in Thing.all {
+  for thing in things {
     shelf = home.shelf_of(thing)
     if shelf.room != room { continue }
     <g transform="translate({shelf.x} {-shelf.height})"><ThingArt thing={thing}/></g>

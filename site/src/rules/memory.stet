@@ -5,6 +5,7 @@ import ./house { Furniture, Shelf }
 import ./meaning { Interest, meaning_of }
 import ./prose { Passage }
 import ./things { Thing }
+import ./worries { Worry }
 
 pub data Memory {
   age: Age,
@@ -20,7 +21,18 @@ pub data Memory {
 
 pub fn Memory.interest(self) -> Interest { meaning_of(@thing, stage_at(@age)).interest }
 
+// The worry that began with this memory, if one did.
+pub fn Memory.worry(self) -> Worry? {
+  if @combination?.outcome is some(:raises(worry)) { worry } else { none }
+}
+
 // The age at which a thing was first found, if it has been.
 pub fn found_at(past: [Memory], thing: Thing) -> Age? {
   past.first_where(memory => memory.thing == thing)?.age
+}
+
+// The things that had been found before this memory.
+pub fn found_before(past: [Memory], memory: Memory) -> List<Thing> {
+  position = past.find(memory) else return []
+  past[..position].filter(earlier => earlier.is_discovery).map(earlier => earlier.thing)
 }

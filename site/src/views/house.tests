@@ -7,6 +7,13 @@ pub fn shelve(tab: BrowserTab, thing: Str, shelf: Str) {
   tab.click("Put it on the {shelf}")
 }
 
+pub fn pass_years(tab: BrowserTab, count: Int) {
+  for _ in 0..count {
+    tab.click("Let the year go by")
+    tab.click("Carry on")
+  }
+}
+
 fn moves_left(tab: BrowserTab) -> Text { tab.texts(css("#moves-left"))[0] }
 
 test "a thing is drawn where it's put, keeps the focus, and is still there after a reload" {
@@ -23,7 +30,7 @@ test "a thing is drawn where it's put, keeps the focus, and is still there after
 test "each room's line shows the child's reach, with the furniture that's there" {
   tab = open_tab("/")
   expect tab.texts(css(".reach text")) == ["90 cm", "90 cm", "90 cm", "90 cm"]
-  tab.click("Let the year go by")
+  pass_years(tab, 1)
   expect tab.is_visible("86 cm tall, and can reach 103 cm")
   expect tab.texts(css(".reach text")) == ["103 cm", "103 cm", "133 cm", "103 cm"]
   tab.click("Stool")

@@ -1,0 +1,70 @@
+import test_tabs { css, open_tab }
+import ./house { pass_years, shelve }
+
+with test_tabs
+
+test "a scene says what was found, where and how, and draws the climb" {
+  tab = open_tab("/")
+  pass_years(tab, 1)
+  tab.click("Let the year go by")
+  expect tab.is_visible("When I was 2") and tab.is_visible("Wren, 86 cm")
+  expect tab.texts(css(".circumstances"))
+    == ["A first discovery, on the kitchen windowsill, by climbing the stool"]
+  expect tab.has_text(css(".passage"), "The seed packets went shh-shh-shh. I shook them")
+  expect tab.count(css(".snapshot .step [data-furniture=stool]")) == 1
+  expect tab.count(css(".snapshot [data-furniture]")) == 1
+  expect tab.attribute(css(`.snapshot [transform="translate(160 -30)"] .child`), "data-height")
+    == "86"
+}
+
+test "a picture leaves out the things that hadn't been found by then" {
+  tab = open_tab("/")
+  pass_years(tab, 3)
+  tab.click("Let the year go by")
+  expect tab.count(css(".snapshot [data-thing=paints]")) == 1
+  expect tab.count(css(".snapshot [data-thing=seeds]")) == 1
+
+  // The paintbox was in the same kitchen two years before, but hadn't been found.
+  tab.click("Younger")
+  tab.click("Younger")
+  expect tab.attribute(css(".snapshot [data-thing]"), "data-thing") == "seeds"
+}
+
+test "two discoveries make a fear, and an echo brings in only what's known" {
+  tab = open_tab("/")
+  pass_years(tab, 3)
+  tab.click("Let the year go by")
+  expect tab.texts(css(".sequel h4")) == ["A fear: The sea getting in"]
+  expect tab.texts(css(".passage b")) == ["seashell", "radio", "seashell", "paintbox"]
+  expect tab.texts(css(".tag")) == ["Music", "Living things"]
+  expect tab.is_disabled("Older")
+  tab.click("Carry on")
+  tab.click("Radio")
+  expect tab.texts(css("#prospect")) == ["Found at 3. Too frightening to touch."]
+  tab.click("Paintbox")
+  expect tab.texts(css("#prospect")) == ["Found at 4. It will mean something new at 8."]
+}
+
+test "a year with nothing in reach still has a scene" {
+  tab = open_tab("/")
+  shelve(tab, "Toolbox", "picture ledge")
+  shelve(tab, "Paintbox", "shelf over the bed")
+  shelve(tab, "Fairy tales", "shelf over the desk")
+  expect tab.texts(css("#eyeing")) == ["Nothing that's in reach"]
+  tab.click("Let the year go by")
+  expect tab.is_visible("A quiet year") and tab.is_disabled("Younger")
+}
+
+test "a double click passes one year, and doesn't dismiss its scene" {
+  tab = open_tab("/")
+  tab.resize(1600, 900)
+  button = tab.bounding_box("Let the year go by")
+  tab.double_click("Let the year go by")
+  expect tab.is_visible("When I was 1")
+
+  // The second click fell outside the scene, where a click would usually close it.
+  scene = tab.bounding_box(css(".scene"))
+  expect button.x + button.width / 2.0 > scene.x + scene.width
+  tab.press("escape")
+  expect tab.is_visible("Wren at 2") and tab.count(css(".scene")) == 0
+}
