@@ -66,9 +66,9 @@ body,
   grid-template:
     "door house year" auto
     "door house mind" 1fr
-    / clamp(10rem, 13.5vw, 25dvh) minmax(0, max(36rem, 107dvh)) clamp(18rem, 23vw, 25rem);
+    / clamp(10rem, 14.7vw, 28dvh) minmax(0, max(36rem, 107dvh)) clamp(18rem, 23vw, 25rem);
   justify-content: center;
-  gap: 0 1.25rem;
+  gap: 0 1rem;
   padding: 0.75rem 1rem;
 }
 

@@ -2,6 +2,7 @@ import widgets/toasts
 import widgets/tooltips
 import ./art/rooms { Wallpapers }
 import ./play
+import ./views/doorframe { Doorframe }
 import ./views/house { House }
 import ./views/scene { Scene }
 import ./views/year { Year }
@@ -11,6 +12,7 @@ view Page() {
     <main class="layout">
       <House/>
       <Year/>
+      <Doorframe/>
     </main>
     if play.scene is some(age) { <Scene age={age}/> }
     <Wallpapers/>

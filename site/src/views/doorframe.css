@@ -1,0 +1,72 @@
+.doorframe {
+  grid-area: door;
+  position: sticky;
+  top: 0.75rem;
+  display: block;
+  align-self: start;
+  container-type: inline-size;
+  color: var(--pencil);
+  font-style: italic;
+}
+
+.doorframe > svg { stroke-width: 0.5 }
+
+.pencil {
+  stroke: var(--pencil);
+  stroke-width: 0.55;
+}
+
+.pencil.faint {
+  stroke: var(--brick);
+  stroke-dasharray: 1.2 1.6;
+}
+
+.mark {
+  position: absolute;
+  left: 3.5cqw;
+  display: flex;
+  align-items: center;
+  justify-content: start;
+  gap: 0;
+  width: 28.5cqw;
+  height: 10.6cqw;
+  min-height: 0;
+  padding: 0 0 0 1cqw;
+  border-radius: 0.25rem;
+  font-size: 9cqw;
+  font-style: italic;
+  line-height: 1;
+}
+
+.mark.right { left: 32cqw }
+.mark:hover { background: #ffe9a8aa }
+.mark span { flex: none }
+.mark :global(.thing-icon) { width: 9.2cqw }
+
+p {
+  position: absolute;
+  left: 5cqw;
+  width: 54cqw;
+  margin: 0;
+  line-height: 1.15;
+  text-align: center;
+}
+
+.name {
+  top: 4.5%;
+  font-size: 12cqw;
+  overflow-wrap: anywhere;
+}
+
+.invitation {
+  bottom: 20%;
+  font-size: 8.5cqw;
+}
+
+@media (max-width: 40rem) {
+  .doorframe {
+    position: relative;
+    justify-self: center;
+    width: 16rem;
+  }
+}
