@@ -4,6 +4,7 @@ import ./art/rooms { Wallpapers }
 import ./play
 import ./views/doorframe { Doorframe }
 import ./views/house { House }
+import ./views/notebook { Notebook }
 import ./views/scene { Scene }
 import ./views/year { Year }
 
@@ -12,6 +13,7 @@ view Page() {
     <main class="layout">
       <House/>
       <Year/>
+      if not play.past.homes.is_empty() { <Notebook/> }
       <Doorframe/>
     </main>
     if play.scene is some(age) { <Scene age={age}/> }

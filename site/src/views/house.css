@@ -30,6 +30,14 @@ h1 {
   background: #6b4a37;
 }
 
+/* The notebook can be longer than the window, and scrolls past the house. */
+@media (width > 68rem) {
+  .house {
+    position: sticky;
+    top: 0.75rem;
+  }
+}
+
 @media (max-width: 40rem) {
   .rooms { grid-template-columns: 1fr }
 }
