@@ -1,8 +1,10 @@
+import widgets/dialog
 import widgets/toasts
 import widgets/tooltips
 import ./art/rooms { Wallpapers }
 import ./play
 import ./views/doorframe { Doorframe }
+import ./views/ending { Farewell }
 import ./views/house { House }
 import ./views/notebook { Notebook }
 import ./views/scene { Scene }
@@ -12,12 +14,13 @@ view Page() {
   <div class="light" on.keydown.escape={play.put_down()}>
     <main class="layout">
       <House/>
-      <Year/>
+      if play.is_over { <Farewell/> } else { <Year/> }
       if not play.past.homes.is_empty() { <Notebook/> }
       <Doorframe/>
     </main>
     if play.scene is some(age) { <Scene age={age}/> }
     <Wallpapers/>
+    <dialog.ConfirmDialog/>
     <tooltips.Tooltips/>
     <toasts.ToastList/>
   </div>

@@ -1,6 +1,7 @@
 // The page's state. Only the parent's choices are saved, and the childhood follows from them.
 import json { Json }
 import storage
+import widgets/dialog
 import widgets/toasts
 import ./art/child { Look }
 import ./rules/childhood { raised_in }
@@ -72,4 +73,19 @@ pub fn close_scene() { @scene = none }
 fn let_go() {
   put_down()
   close_scene()
+}
+
+pub action start_again() {
+  skip if running
+
+  is_sure = await dialog.confirm(
+    "Paint over the doorframe?",
+    detail: "{@name}'s childhood will be gone for good.",
+    accept: "Paint over it",
+    decline: "Keep it",
+    is_destructive: true,
+  )
+  if not is_sure { return }
+  let_go()
+  @store.set(Saved {})
 }

@@ -1,5 +1,7 @@
 // The house, with its front taken off.
+import ../play
 import ../rules/house as plan { Room }
+import ./ending { Album }
 import ./room { RoomView }
 
 pub view House() {
@@ -9,7 +11,11 @@ pub view House() {
       <h1>"Just Out of Reach"</h1>
     </header>
     <div class="rooms">
-      for room in Room.all { <RoomView room={room}/> }
+      if play.is_over {
+        <Album/>
+      } else {
+        for room in Room.all { <RoomView room={room}/> }
+      }
     </div>
   </section>
 }

@@ -16,6 +16,12 @@ pub view Notebook() {
     if not play.is_over { <Worries/> }
     <Interests/>
     <Discoveries/>
+    <button
+      class={if play.is_over { "primary" } else { "ghost small" }}
+      on.click={play.start_again()}
+    >
+      "Start another childhood"
+    </button>
   </aside>
 }
 

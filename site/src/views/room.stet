@@ -28,11 +28,11 @@ pub view RoomView(room: Room) {
       aria-hidden="true"
     >
       <RoomArt room={room}/>
-      if not play.is_over { <ReachLine reach={reach_in(play.home, play.age, room)}/> }
-      if not play.is_over { <Temptations room={room}/> }
+      <ReachLine reach={reach_in(play.home, play.age, room)}/>
+      <Temptations room={room}/>
       <Contents home={play.home} room={room}/>
     </svg>
-    if not play.is_over { <Buttons room={room}/> }
+    <Buttons room={room}/>
   </div>
 }
 

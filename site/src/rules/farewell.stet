@@ -1,0 +1,71 @@
+// The note that the child leaves on the kitchen table, at eighteen.
+import ./meaning { Interest }
+import ./memory { Memory }
+import ./mind { open_worries, strength }
+import ./things { Thing }
+import ./worries { Worry }
+
+// What the child goes off to do, which follows from their two strongest interests.
+pub fn calling(past: [Memory]) -> Text {
+  ranked = Interest.all.sorted_by(interest => -strength(past, interest))
+  pair = ranked[..2].sorted_by(interest => Int(interest))
+  calling_for(pair[0], pair[1])
+}
+
+// The pair is in the order of Interest's cases.
+table calling_for(one: Interest, other: Interest) -> Str {
+  :music   | :nature  => "record birdsong, in places where there's less of it each year"
+  :music   | :faraway => "play in the band on a ship, and get off wherever they have a tune I don't know"
+  :music   | :making  => "be apprenticed to a woman who builds organs"
+  :music   | :stories => "write an opera. It's mostly about this house"
+  :music   | _        => "collect lullabies from grandmothers, before they take them with them"
+  :nature  | :faraway => "count puffins on an island with no shop"
+  :nature  | :making  => "build bridges for hedgehogs. It's a real job, I checked"
+  :nature  | :stories => "draw beetles for books, with every leg in the right place"
+  :nature  | _        => "train as a midwife. I like the beginnings of things"
+  :faraway | :making  => "look after lighthouses, starting with the hardest one to get to"
+  :faraway | :stories => "take slow trains, and write down what people tell me on them"
+  :faraway | _        => "find the village that we came from, and then be an interpreter"
+  :making  | :stories => "make dragons for a theater, with wings that really fold"
+  :making  | _        => "learn to mend the things that people can't bear to throw away"
+  _        | _        => "write a novel. Any resemblance to you will be a coincidence"
+}
+
+fn fondness(past: [Memory], thing: Thing) -> Int {
+  past.count(memory => memory.thing == thing or memory.combination?.involves(thing) == true)
+}
+
+// The thing that's in the most memories, which the child takes along. A tie goes to the older
+// friend.
+pub fn keepsake(past: [Memory]) -> Thing? {
+  claim if result is some(thing) {
+    any memory in past { memory.thing == thing }
+  }
+
+  claim (result is none) == past.is_empty()
+
+  past.max_by(memory => fondness(past, memory.thing))?.thing
+}
+
+// The worries that were never settled leave home too.
+pub fn postscript(past: [Memory]) -> Text {
+  worries = open_worries(past)
+  if worries.is_empty() {
+    return "Nothing is keeping me awake. I thought you'd like to know."
+  }
+
+  worries.map(worry => "{what_lingers(worry)}").join(" ")
+}
+
+table what_lingers(worry: Worry) -> Str {
+  :wolf        => "I still skip the fourth stair."
+  :sea         => "I've packed my boots, in case of the sea."
+  :fire        => "Please test the smoke alarm."
+  :loss        => "Ring me on Sundays, so I know you're breathing."
+  :sky         => "I still don't like to look straight up."
+  :babies      => "I found out who planted me, no thanks to you."
+  :other_child => "One day you'll tell me who the other child was."
+  :money       => "I'll send money when I can."
+  :silence     => "It isn't too late to write back."
+  :regret      => "I hope I was worth Paris."
+}

@@ -1,0 +1,42 @@
+import test_tabs { css, open_tab }
+import ./house { pass_years }
+
+with test_tabs
+
+test "eighteen years end with a note, and eighteen marks that each open a scene" {
+  tab = open_tab("/")
+  tab.type("Your child's name", "Ada")
+  pass_years(tab, 18)
+  expect tab.count("Let the year go by") == 0 and tab.count(css(".spot")) == 0
+
+  // Left alone, the child cares most for living things and family, and never gets to the letters.
+  expect tab.texts(css(".points")) == ["10", "12", "2", "6", "4", "11"]
+  expect tab.has_text(css("#calling"), "train as a midwife") and tab.is_visible("Love, Ada")
+
+  // The toolbox and the radio are each in five memories, and the toolbox was found first.
+  expect tab.has_text(css("#keepsake"), "I've taken the toolbox.")
+  expect tab.texts(css("#postscript"))
+    == ["P.S. One day you'll tell me who the other child was. I'll send money when I can."]
+  expect tab.attribute(css(".unfound"), "data-tip") == "Old letters: not found"
+
+  for age in 1..=18 {
+    tab.click("Age {age}")
+    expect tab.is_visible("When I was {age}") and tab.count(css(".scene .snapshot")) > 0
+    tab.press("escape")
+  }
+
+  tab.click("Picture at 14")
+  expect tab.texts(css(".circumstances"))
+    == ["A first discovery, on the top of the dresser, by climbing the stool"]
+}
+
+test "starting again asks first" {
+  tab = open_tab("/")
+  pass_years(tab, 2)
+  tab.click("Start another childhood")
+  tab.click("Keep it")
+  expect tab.is_visible("Wren at 3")
+  tab.click("Start another childhood")
+  tab.click("Paint over it")
+  expect tab.is_visible("Wren at 1") and tab.count(css(".mark")) == 0
+}
