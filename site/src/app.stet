@@ -3,6 +3,7 @@ import widgets/toasts
 import widgets/tooltips
 import ./art/rooms { Wallpapers }
 import ./play
+import ./views/carrying { Carried }
 import ./views/doorframe { Doorframe }
 import ./views/ending { Farewell }
 import ./views/house { House }
@@ -19,6 +20,7 @@ view Page() {
       <Doorframe/>
     </main>
     if play.scene is some(age) { <Scene age={age}/> }
+    <Carried/>
     <Wallpapers/>
     <dialog.ConfirmDialog/>
     <tooltips.Tooltips/>

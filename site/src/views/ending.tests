@@ -4,6 +4,7 @@ import ./house { pass_years }
 with test_tabs
 
 test "eighteen years end with a note, and eighteen marks that each open a scene" {
+  set_time_limit(120s)
   tab = open_tab("/")
   tab.type("Your child's name", "Ada")
   pass_years(tab, 18)

@@ -1,6 +1,7 @@
 // The house, with its front taken off.
 import ../play
 import ../rules/house as plan { Room }
+import ./carrying
 import ./ending { Album }
 import ./room { RoomView }
 
@@ -10,7 +11,7 @@ pub view House() {
       <Roof/>
       <h1>"Just Out of Reach"</h1>
     </header>
-    <div class="rooms">
+    <div class="rooms" on.touchmove={if carrying.drag.is_lifted { event.prevent_default() }}>
       if play.is_over {
         <Album/>
       } else {

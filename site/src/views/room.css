@@ -47,7 +47,11 @@
   cursor: pointer;
 }
 
-.spot.vacancy:hover { background: #ffe9a8cc }
+.spot.vacancy:hover,
+.spot.aimed {
+  border: 2px solid var(--brick);
+  background: #ffd54d77;
+}
 
 .spot.refused {
   border-color: var(--pencil);

@@ -6,6 +6,7 @@ import ../captions { capitalized, furniture_status, thing_status }
 import ../play
 import ../rules/house { Furniture, Movable, Move, Room, Shelf }
 import ../rules/reach { reach_in }
+import ./carrying
 
 // Part of a room, in centimeters. Its x is its middle, and its base is a height above the floor.
 data Area { x: Int, base: Int, width: Int, height: Int }
@@ -116,9 +117,11 @@ view Handle(movable: Movable, area: Area, place: Str, status: Str) {
   <Spot
     area={area}
     id="handle-{movable.name()}"
+    class.aimed={carrying.displaced == movable}
     aria-label={@name}
     aria-pressed={@is_held}
     data-tip="{@name}, {place}. {status}"
+    on.pointerdown={carrying.drag.begin(movable, event.handle)}
     on.click={if @is_held { play.put_down() } else { play.pick_up(movable) }}
   />
 }
@@ -134,6 +137,7 @@ view Vacancy(move: Move, area: Area, label: Str) {
   <Spot
     area={area}
     class="vacancy"
+    class.aimed={carrying.aim == move}
     class.refused={not play.current.allows(move)}
     aria-label={label}
     data-tip={label}
