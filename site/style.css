@@ -66,11 +66,14 @@ body,
   grid-template:
     "door house year" auto
     "door house mind" 1fr
-    / clamp(10rem, 14.7vw, 28dvh) minmax(0, max(36rem, 107dvh)) clamp(18rem, 23vw, 25rem);
-  justify-content: center;
+    / clamp(10rem, 16vw, 30dvh) minmax(0, max(36rem, 107dvh)) clamp(18rem, 23vw, 25rem);
+  place-content: start center;
   gap: 0 1rem;
-  padding: 0.75rem 1rem;
+  padding: max(0.75rem, 50dvh - 27vw) 1rem 0.75rem;
 }
+
+/* A tooltip often covers the shelf below, and mustn't take its clicks. */
+.floating-panel { pointer-events: none }
 
 .eyebrow {
   color: var(--pencil);
@@ -88,7 +91,7 @@ body,
       "door mind" 1fr
       / 13rem minmax(0, 34rem);
     gap: 1rem 1.5rem;
-    padding-bottom: 11rem;
+    padding-block: 0.75rem 11rem;
   }
 }
 

@@ -9,7 +9,10 @@
   font-style: italic;
 }
 
-.doorframe > svg { stroke-width: 0.5 }
+.doorframe > svg {
+  stroke-width: 0.5;
+  mask-image: linear-gradient(to left, transparent, black 4%);
+}
 
 .pencil {
   stroke: var(--pencil);
@@ -28,25 +31,25 @@
   align-items: center;
   justify-content: start;
   gap: 0;
-  width: 28.5cqw;
-  height: 10.6cqw;
+  width: 26.5cqw;
+  height: 9.7cqw;
   min-height: 0;
-  padding: 0 0 0 1cqw;
+  padding: 0 0 0 0.4cqw;
   border-radius: 0.25rem;
-  font-size: 9cqw;
+  font-size: 7.6cqw;
   font-style: italic;
   line-height: 1;
 }
 
-.mark.right { left: 32cqw }
+.mark.right { left: 30cqw }
 .mark:hover { background: #ffe9a8aa }
-.mark span { flex: none }
-.mark :global(.thing-icon) { width: 9.2cqw }
+.mark span { flex: none; margin-right: 0.6cqw }
+.mark :global(.thing-icon) { width: 8.6cqw }
 
 p {
   position: absolute;
   left: 5cqw;
-  width: 54cqw;
+  width: 49cqw;
   margin: 0;
   line-height: 1.15;
   text-align: center;
@@ -60,7 +63,7 @@ p {
 
 .invitation {
   bottom: 20%;
-  font-size: 8.5cqw;
+  font-size: 7.8cqw;
 }
 
 @media (max-width: 40rem) {

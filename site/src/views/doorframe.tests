@@ -9,7 +9,7 @@ test "each year leaves a mark at the child's height, with what was found" {
   pass_years(tab, 2)
   expect tab.texts(css(".mark")) == ["1", "2"]
   expect tab.attribute("Age 2", "data-tip") == "86 cm: seed packets"
-  expect tab.count(css(`.pencil[d^="M 3 -75 "], .pencil[d^="M 18 -86 "]`)) == 2
+  expect tab.count(css(`.pencil[d^="M 3 -75 "], .pencil[d^="M 21 -86 "]`)) == 2
   expect tab.count(css(".faint")) == 1 and tab.count(css(`.faint[d^="M 3 -95 "]`)) == 1
 }
 

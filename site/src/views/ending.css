@@ -13,7 +13,7 @@
   rotate: 0.8deg;
 }
 
-h2 { font-style: normal }
+h2 { font-style: normal; outline: none }
 p { margin: 0 }
 .signature { text-align: end }
 

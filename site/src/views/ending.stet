@@ -9,8 +9,20 @@ import ./scene { Picture }
 pub view Farewell() {
   live memories = play.past.memories
 
+  // The note takes the focus once, when the last scene closes, which brings it into view on a
+  // phone.
+  var is_unread = true
+
   <section class="farewell" aria-labelledby="farewell-title">
-    <h2 id="farewell-title" class="eyebrow">"Left on the kitchen table"</h2>
+    <h2
+      id="farewell-title"
+      class="eyebrow"
+      tabindex="-1"
+      autofocus={@is_unread and play.scene is none}
+      on.focus={@is_unread = false}
+    >
+      "Left on the kitchen table"
+    </h2>
     <p id="calling">"I didn't want to wake you. I'm off to {calling(@memories)}."</p>
     if keepsake(@memories) is some(thing) {
       <p id="keepsake">

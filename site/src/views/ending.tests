@@ -8,6 +8,7 @@ test "eighteen years end with a note, and eighteen marks that each open a scene"
   tab = open_tab("/")
   tab.type("Your child's name", "Ada")
   pass_years(tab, 18)
+  expect tab.is_focused(css("#farewell-title"))
   expect tab.count("Let the year go by") == 0 and tab.count(css(".spot")) == 0
 
   // Left alone, the child cares most for living things and family, and never gets to the letters.
@@ -26,6 +27,7 @@ test "eighteen years end with a note, and eighteen marks that each open a scene"
     tab.press("escape")
   }
 
+  expect tab.is_focused("Age 18")
   tab.click("Picture at 14")
   expect tab.texts(css(".circumstances"))
     == ["A first discovery, on the top of the dresser, by climbing the stool"]

@@ -40,4 +40,5 @@ h1 {
 
 @media (max-width: 40rem) {
   .rooms { grid-template-columns: 1fr }
+  h1 { bottom: 1.4cqw; font-size: 6.8cqw }
 }

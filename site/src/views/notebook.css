@@ -26,6 +26,7 @@ li { margin: 0 }
 
 small {
   display: block;
+  font-size: 0.85rem;
   margin-top: 0.25rem;
   color: var(--pencil);
 }
