@@ -1,10 +1,10 @@
 // A childhood is the house as it stood each year, and what the child made of it. The brief's rules
 // are claims on this type, so no code can make a childhood that breaks them.
 import ./curiosity { choose }
-import ./growth { Age, last_age, stage_at }
-import ./house { Home }
+import ./growth { Age, height_at, last_age, stage_at }
+import ./house { Furniture, Home }
 import ./meaning { meaning_of }
-import ./memory { Memory }
+import ./memory { Memory, found_at }
 import ./mind { combine, is_afraid_of }
 import ./prose { Piece, tell }
 import ./reach { can_reach, gets_to, step_for }
@@ -28,6 +28,10 @@ pub type Childhood { pub readonly homes: List<Home>, pub readonly memories: List
     memory.age <= @homes.size
       and memory.shelf == @homes[memory.age - 1].shelf_of(memory.thing)
       and gets_to(@homes[memory.age - 1], memory.age, memory.shelf, memory.step)
+  }
+  // Each thing was the child's own choice, given the memories before it.
+  claim every i, memory in @memories {
+    choose(@memories[..i], @homes[memory.age - 1], memory.age) == memory.thing
   }
   // Memories are in order of age.
   claim every i, later in @memories {
@@ -55,6 +59,11 @@ pub fn Childhood.live_a_year(edit self, home: Home) {
 
   // The past is never rewritten.
   claim @memories.size >= old @memories.size and @memories[..old @memories.size] == old @memories
+
+  // A year is empty only if there was nothing to choose.
+  claim if choose(old @memories, home, @homes.size) is not none {
+    @memories.size > old @memories.size
+  }
 
   @homes.push(home)
   age: Age = @homes.size
@@ -114,4 +123,26 @@ pub fn raised_in(homes: [Home]) -> Childhood {
   for home in homes { childhood.live_a_year(home) }
 
   childhood
+}
+
+// What a parent counts on, in plain numbers that don't come from the rule of reach.
+pub proof fn a_high_shelf_is_safe(childhood: Childhood) {
+  // No toddler gets at anything that's a meter and a half up, however the furniture is left.
+  claim every memory in childhood.memories { memory.age > 3 or memory.shelf.height < 150 }
+
+  // In a room with nothing to climb, nobody gets at anything that's 40 cm over their head.
+  claim every memory in childhood.memories {
+    memory.shelf.height < height_at(memory.age) + 40 or any furniture: Furniture {
+      childhood.homes[memory.age - 1].room_of(furniture) == memory.shelf.room
+    }
+  }
+}
+
+// The age that the page gives for a thing is that of its discovery, and no memory of it is older.
+pub proof fn the_recorded_age_is_right(childhood: Childhood) {
+  claim every memory in childhood.memories {
+    found_at(childhood.memories, memory.thing) is some(first)
+      and first <= memory.age
+      and (first == memory.age or not memory.is_discovery)
+  }
 }

@@ -1,5 +1,4 @@
-import ./house { Furniture, Move }
-import ./memory { found_at }
+import ./house { Move }
 import ./prose { plain_text }
 import ./vocabulary { named_in }
 
@@ -56,4 +55,23 @@ test "the words of a memory never name a thing before it's found" (years: [[Move
     named = named_in(plain_text(memory.story + memory.sequel))
     expect named.has(memory.thing) and named.all(thing => seen.has(thing))
   }
+}
+
+test "leaving the letters on the bed at eleven brings June home" {
+  var years = List.filled(18, List<Move>())
+  expect found_at(raised_by(years).memories, :letters) is none
+
+  years[10].push(:shelve(:letters, :bed))
+  thread = raised_by(years).memories.filter_map(memory => {
+    made = try memory.combination
+    if made.involves(:letters) { "{memory.age} {made.name}" } else { none }
+  })
+
+  expect thread == ["11 postmarks", "13 twelfth_letter", "17 sand", "18 june_comes"]
+}
+
+test "a thing that's put back out of reach combines with nothing" {
+  expect raised_by([[], [], [], []]).memories[3].worry() is some(:sea)
+  spared = raised_by([[], [], [], [:shelve(:radio, :ledge)]]).memories[3]
+  expect spared.thing == :shell and spared.combination is none
 }

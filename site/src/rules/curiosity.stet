@@ -45,6 +45,17 @@ pub fn choose(past: [Memory], home: Home, age: Age) -> Thing? {
     }
   }
 
+  // Without novelty or the bed to help it, a thing never wins over one that's of more interest.
+  claim if result is some(chosen)
+      and found_at(past, chosen) is not none
+      and home.shelf_of(chosen) != :bed {
+    every other: Thing {
+      if is_open(past, home, age, other) {
+        interest_in(past, age, other) <= interest_in(past, age, chosen)
+      }
+    }
+  }
+
   favorite(Thing.all.filter(thing => is_open(past, home, age, thing)), past, home, age)
 }
 
