@@ -83,7 +83,7 @@ body,
   text-transform: uppercase;
 }
 
-@media (max-width: 68rem) {
+@media (max-width: 62rem) {
   .layout {
     grid-template:
       "house house" auto

@@ -55,6 +55,7 @@ p { margin: 0 }
   grid-column: span 2;
   align-self: center;
   font-size: 1.15rem;
+  text-wrap: balance;
   font-style: italic;
   text-align: center;
 }

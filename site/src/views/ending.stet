@@ -27,7 +27,7 @@ pub view Farewell() {
     if keepsake(@memories) is some(thing) {
       <p id="keepsake">
         <ThingIcon thing={thing}/>
-        "I've taken the {thing.label}. I think you meant me to find it. Thank you for what you left where I could reach."
+        "I've taken the {thing.label}. I hope that's all right. Thank you for everything that you left where I could reach it."
       </p>
     }
     <p class="signature">"Love, {play.name}"</p>

@@ -91,6 +91,8 @@ h3 {
 
 .passage { line-height: 1.35 }
 
+article:only-child .words > .passage { font-size: 1.25rem }
+
 .sequel {
   --tone: #b98413;
   margin-top: 0.3rem;

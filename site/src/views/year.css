@@ -46,7 +46,7 @@ h2 {
   font-weight: 600;
 }
 
-@media (max-width: 68rem) {
+@media (max-width: 62rem) {
   .controls {
     position: fixed;
     z-index: 2;
