@@ -27,3 +27,10 @@ test "a mark opens its year as it was, whatever has been moved since" {
   expect tab.texts(css(".circumstances"))[0] == "First found at 1, and now on the bed"
   expect tab.texts(css(".passage"))[0].contains("oh, the stamps")
 }
+
+test "a mark's button sits on its pencil line" {
+  tab = open_tab("/")
+  pass_years(tab, 1)
+  (button, line) = (tab.bounding_box("Age 1"), tab.bounding_box(css(".pencil:not(.faint)")))
+  expect (button.y + button.height - line.y).abs() < 2.0
+}

@@ -13,6 +13,7 @@ test "eighteen years end with a note, and eighteen marks that each open a scene"
 
   // Left alone, the child cares most for living things and family, and never gets to the letters.
   expect tab.texts(css(".points")) == ["10", "12", "2", "6", "4", "11"]
+  expect tab.attribute(css(".interests .interest-making rect"), "width") == "50%"
   expect tab.has_text(css("#calling"), "train as a midwife") and tab.is_visible("Love, Ada")
 
   // The toolbox and the radio are each in five memories, and the toolbox was found first.

@@ -68,3 +68,20 @@ test "a double click passes one year, and doesn't dismiss its scene" {
   tab.press("escape")
   expect tab.is_visible("Wren at 2") and tab.count(css(".scene")) == 0
 }
+
+test "a picture shows the room as it was that year" {
+  tab = open_tab("/")
+  pass_years(tab, 3)
+  tab.click("Stepladder")
+  tab.click("Carry it to the study")
+  tab.click("Age 3")
+  expect tab.count(css(".snapshot [data-furniture=ladder]")) == 1
+}
+
+test "each kind of outcome has its own headline" {
+  expect headline(:kindles(:faraway)) == "An interest grows: Far places"
+  expect headline(:raises(:fire)) == "A fear: Fire"
+  expect headline(:settles(:fire)) == "A fear outgrown: Fire"
+  expect headline(:raises(:money)) == "An awkward question: “Are we poor?”"
+  expect headline(:settles(:money)) == "An answer: “Are we poor?”"
+}
