@@ -1,5 +1,6 @@
-import test_tabs { css, open_tab }
-import ./house { pass_years }
+import test_tabs { BrowserTab, css, open_tab }
+import ../rules/worries { Worry }
+import ./house { pass_years, shelve }
 
 with test_tabs
 
@@ -23,4 +24,91 @@ test "a worry is listed from when it's raised until it's settled" {
   expect tab.has_text(css(".worries"), "how far away the sea really is")
   pass_years(tab, 2)
   expect tab.texts(css(".worries strong")) == ["The wolf on the stairs"]
+}
+
+const will_lift = "Will lift this year."
+const another_first = "Another worry has to lift first."
+
+// Each listed worry, with whatever is written under its riddle.
+fn listed(tab: BrowserTab) -> List<(Worry, Text)> {
+  tab.texts(css(".worries li")).map(entry => {
+    for worry in Worry.all {
+      line = entry.strip_prefix("{worry.label} {hint_for(worry)}") else continue
+      return (worry, line.trim())
+    }
+
+    panic("an entry doesn't begin with a worry and its riddle")
+  })
+}
+
+fn grow_to(tab: BrowserTab, age: Int) {
+  while not tab.is_visible("Wren at {age}") { pass_years(tab, 1) }
+}
+
+test "a worry that the child is too young to lose gives its age" {
+  set_time_limit(120s)
+  tab = open_tab("/")
+  grow_to(tab, 5)
+  shelve(tab, "Seed packets", "bed")
+  grow_to(tab, 8)
+  expect listed(tab) == [(:loss, will_lift), (:money, "Not before 10.")]
+  grow_to(tab, 9)
+  expect listed(tab) == [(:money, "Not before 10.")]
+  grow_to(tab, 10)
+  expect listed(tab) == [(:money, "")]
+}
+
+test "a question waits while either of its things is feared" {
+  set_time_limit(120s)
+  tab = open_tab("/")
+  grow_to(tab, 2)
+  shelve(tab, "Fairy tales", "bed")
+  grow_to(tab, 10)
+  expect listed(tab) == [(:loss, ""), (:babies, ""), (:money, another_first)]
+  grow_to(tab, 12)
+  expect listed(tab) == [(:babies, will_lift), (:money, will_lift)]
+  grow_to(tab, 13)
+  expect listed(tab).is_empty()
+}
+
+test "a fear waits while both of its things are feared, and a thing lifts only one worry" {
+  set_time_limit(120s)
+  tab = open_tab("/")
+  grow_to(tab, 4)
+  shelve(tab, "Matches", "bed")
+  grow_to(tab, 10)
+  expect listed(tab) == [(:wolf, another_first), (:fire, will_lift), (:money, "")]
+  expect tab.texts(css("#eyeing"))[0].lower_ascii().contains("recipe tin")
+  grow_to(tab, 11)
+  expect listed(tab) == [(:wolf, ""), (:money, will_lift)]
+}
+
+test "the promise that a worry will lift follows every move" {
+  set_time_limit(120s)
+  tab = open_tab("/")
+  grow_to(tab, 6)
+  expect listed(tab) == [(:sea, will_lift)]
+  shelve(tab, "Atlas", "picture ledge")
+  expect listed(tab) == [(:sea, "")]
+  tab.click("Put everything back")
+  expect listed(tab) == [(:sea, will_lift)]
+  grow_to(tab, 7)
+  expect listed(tab) == [(:wolf, "")]
+}
+
+test "a worry that nothing is done about has only its riddle, and stays" {
+  set_time_limit(120s)
+  tab = open_tab("/")
+  grow_to(tab, 17)
+  expect listed(tab) == [(:other_child, ""), (:money, "")]
+  grow_to(tab, 18)
+  expect listed(tab) == [(:other_child, ""), (:money, "")]
+}
+
+test "the notebook says only that a worry can lift" {
+  tab = open_tab("/")
+  grow_to(tab, 5)
+  expect tab.texts(css(".notebook small")) == [
+    "A worry can lift when the right two things have been found and are in reach, and one of them is picked up. Each thing that's picked up lifts one worry at most.",
+  ]
 }
