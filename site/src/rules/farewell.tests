@@ -30,3 +30,5 @@ test "no calling or postscript names a thing, since it might not have been found
 
   for worry in Worry.all { expect named_in(what_lingers(worry)).is_empty() }
 }
+
+pub fn lingers_in(note: Str, worry: Worry) -> Bool { note.contains(what_lingers(worry)) }

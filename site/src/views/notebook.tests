@@ -1,4 +1,8 @@
+import json
 import test_tabs { BrowserTab, css, open_tab }
+import ../rules/farewell { lingers_in }
+import ../rules/game { Game }
+import ../rules/house as house_rules { Move }
 import ../rules/worries { Worry }
 import ./house { pass_years, shelve }
 
@@ -111,4 +115,26 @@ test "the notebook says only that a worry can lift" {
   expect tab.texts(css(".notebook small")) == [
     "A worry can lift when the right two things have been found and are in reach, and one of them is picked up. Each thing that's picked up lifts one worry at most.",
   ]
+}
+
+// After the last year there's no list, and the worries that are left are in the child's note.
+fn is_shown(tab: BrowserTab, worry: Worry) -> Bool {
+  if tab.texts(css("#postscript")) is [postscript] { return lingers_in(postscript, worry) }
+  tab.count(css(".worries strong", text: worry.label)) > 0
+}
+
+test "a worry is gone after a year just when the notebook promised it" (years: [[Move; 3]; 18]) {
+  set_time_limit(120s)
+  tab = open_tab("/")
+  var game = Game()
+  for moves in years {
+    for move in moves { _ = game.rearrange(move) }
+
+    // The moves come as another tab's would, since clicking them out takes far longer.
+    tab.store(:local, "childhood", "\{\"game\":{json.encode(game)}}")
+    before = listed(tab)
+    pass_years(tab, 1)
+    game.pass_a_year()
+    for (worry, line) in before { expect is_shown(tab, worry) == (line != will_lift) }
+  }
 }
