@@ -1,4 +1,7 @@
-import ./house { Move }
+import codec
+import random
+import sha256 { Sha256 }
+import ./house { Move, Room, Shelf }
 import ./prose { plain_text }
 import ./vocabulary { named_in }
 
@@ -74,4 +77,29 @@ test "a thing that's put back out of reach combines with nothing" {
   expect raised_by([[], [], [], []]).memories[3].worry() is some(:sea)
   spared = raised_by([[], [], [], [:shelve(:radio, :ledge)]]).memories[3]
   expect spared.thing == :shell and spared.combination is none
+}
+
+// Three moves a year, which are the same for the same seed.
+pub fn moves_from(seed: Int) -> List<List<Move>> {
+  var rng = random.new(seed)
+  List.filled_by(last_age, _ => List.filled_by(3, _ => {
+    if rng.below(6) == 0 {
+      Move.carry(Furniture.all[rng.below(Furniture.all.size)], Room.all[rng.below(Room.all.size)])
+    } else {
+      Move.shelve(Thing.all[rng.below(Thing.all.size)], Shelf.all[rng.below(Shelf.all.size)])
+    }
+  }))
+}
+
+// Only the arrangements are saved, so if this digest changes, saved childhoods are being retold.
+test "the same arrangements give the childhoods that they always have" {
+  var events = Sha256()
+  for seed in 0..200 {
+    for memory in raised_by(moves_from(seed)).memories {
+      events.add("{memory.age} {memory.thing.name} {memory.combination?.name else "alone"}\n")
+    }
+  }
+
+  expect codec.hex(events.digest())
+    == "e601f0b5f0d4f438260981dc2c0329b3fb06bd560e7b3d0deffb25f3edcb70e8"
 }
