@@ -1,5 +1,6 @@
 // What the page tells the parent about the things in the house.
 import ./rules/curiosity { is_done_with }
+import ./rules/forecast { Forecast }
 import ./rules/growth { Age, age_to_reach, last_age, stage_at }
 import ./rules/house { Furniture, Home }
 import ./rules/meaning { meaning_of }
@@ -48,6 +49,15 @@ pub fn furniture_status(age: Age, furniture: Furniture) -> Text {
     "From age {furniture.from_age}, it adds {furniture.lift} cm of reach in its room."
   } else {
     "It adds {furniture.lift} cm of reach in its room."
+  }
+}
+
+// These name no thing, since that would give the riddle away.
+pub fn forecast_line(forecast: Forecast) -> Text {
+  match forecast {
+    :will_lift => "Will lift this year."
+    :not_before(age) => "Not before {age}."
+    :another_first => "Another worry has to lift first."
   }
 }
 

@@ -80,7 +80,7 @@ test "a thing that's put back out of reach combines with nothing" {
 }
 
 // Three moves a year, which are the same for the same seed.
-pub fn moves_from(seed: Int) -> List<List<Move>> {
+fn moves_from(seed: Int) -> List<List<Move>> {
   var rng = random.new(seed)
   List.filled_by(last_age, _ => List.filled_by(3, _ => {
     if rng.below(6) == 0 {

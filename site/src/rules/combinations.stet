@@ -49,6 +49,11 @@ pub table Combination | first: Thing | second: Thing | from: Int | until: Int | 
 
 pub fn Combination.involves(self, thing: Thing) -> Bool { thing == @first or thing == @second }
 
+pub fn cure_for(worry: Worry) -> Combination {
+  Combination.all.first_where(combination => combination.outcome == :settles(worry))
+    else panic("every worry has a cure")
+}
+
 // What has to have come about in an earlier year.
 pub fn Combination.follows(self) -> Outcome? {
   if self == :june_comes { return :settles(:silence) }

@@ -20,7 +20,7 @@ pub fn open_worries(past: [Memory]) -> List<Worry> {
   )
 }
 
-fn is_settled(past: [Memory], worry: Worry) -> Bool {
+pub fn is_settled(past: [Memory], worry: Worry) -> Bool {
   past.any(memory => led_to(memory, :settles(worry)))
 }
 

@@ -24,6 +24,15 @@ li { margin: 0 }
   background: #e4e2ec;
 }
 
+.forecast {
+  margin-top: 0.2rem;
+  font-size: 0.85rem;
+  font-weight: 600;
+  color: var(--pencil);
+}
+
+.forecast.lifting { color: #2f653c }
+
 small {
   display: block;
   font-size: 0.85rem;

@@ -1,7 +1,8 @@
 // What the parent has noticed so far: worries, interests and discoveries.
 import ../art/movables { ThingIcon }
-import ../captions { capitalized }
+import ../captions { capitalized, forecast_line }
 import ../play
+import ../rules/forecast { forecast_for }
 import ../rules/meaning { Interest }
 import ../rules/memory { found_at }
 import ../rules/mind { open_worries, strength }
@@ -33,11 +34,19 @@ view Worries() {
     <h3 class="eyebrow">"Lying awake over"</h3>
     <ul class="worries">
       for worry in @worries {
-        <li><strong>{worry.label}</strong><em>{hint_for(worry)}</em></li>
+        <li>
+          <strong>{worry.label}</strong>
+          <em>{hint_for(worry)}</em>
+          if forecast_for(play.past.memories, play.coming, play.age, worry) is some(forecast) {
+            <span class="forecast" class.lifting={forecast is :will_lift}>
+              {forecast_line(forecast)}
+            </span>
+          }
+        </li>
       }
     </ul>
     <small>
-      "A worry lifts when the right two things are in reach, and one of them is picked up."
+      "A worry can lift when the right two things have been found and are in reach, and one of them is picked up. Each thing that's picked up lifts one worry at most."
     </small>
   </section>
 }

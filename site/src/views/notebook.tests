@@ -1,7 +1,8 @@
 import json
-import test_tabs { BrowserTab, css, open_tab }
+import test_tabs { BrowserTab, css, open_blank_tab, open_tab }
 import ../rules/farewell { lingers_in }
 import ../rules/game { Game }
+import ../rules/growth { Age }
 import ../rules/house as house_rules { Move }
 import ../rules/worries { Worry }
 import ./house { pass_years, shelve }
@@ -43,6 +44,13 @@ fn listed(tab: BrowserTab) -> List<(Worry, Text)> {
 
     panic("an entry doesn't begin with a worry and its riddle")
   })
+}
+
+fn open_game(game: Game) -> BrowserTab {
+  tab = open_blank_tab()
+  tab.store(:local, "childhood", "\{\"game\":{json.encode(game)}}")
+  tab.visit("/")
+  tab
 }
 
 fn grow_to(tab: BrowserTab, age: Int) {
@@ -117,24 +125,35 @@ test "the notebook says only that a worry can lift" {
   ]
 }
 
+test "the last year's promise follows another tab's move, and is kept in the child's note" {
+  set_time_limit(120s)
+  var game = Game()
+  for _ in 0..17 { game.pass_a_year() }
+  (tab, other) = (open_game(game), open_tab("/"))
+  shelve(other, "Old letters", "bed")
+  expect listed(tab) == [(:other_child, will_lift), (:money, "")]
+  pass_years(tab, 1)
+  expect tab.texts(css("#postscript")) == ["P.S. I'll send money when I can."]
+}
+
 // After the last year there's no list, and the worries that are left are in the child's note.
 fn is_shown(tab: BrowserTab, worry: Worry) -> Bool {
   if tab.texts(css("#postscript")) is [postscript] { return lingers_in(postscript, worry) }
   tab.count(css(".worries strong", text: worry.label)) > 0
 }
 
-test "a worry is gone after a year just when the notebook promised it" (years: [[Move; 3]; 18]) {
+test "a worry goes just when the notebook promised it" (years: [[Move; 3]; 18], age: Age) {
   set_time_limit(120s)
-  tab = open_tab("/")
   var game = Game()
-  for moves in years {
+  for year, moves in years[..age] {
+    if year > 0 { game.pass_a_year() }
     for move in moves { _ = game.rearrange(move) }
-
-    // The moves come as another tab's would, since clicking them out takes far longer.
-    tab.store(:local, "childhood", "\{\"game\":{json.encode(game)}}")
-    before = listed(tab)
-    pass_years(tab, 1)
-    game.pass_a_year()
-    for (worry, line) in before { expect is_shown(tab, worry) == (line != will_lift) }
   }
+
+  tab = open_game(game)
+  expect tab.is_visible("Wren at {age}")
+  before = listed(tab)
+  if before.is_empty() { return }
+  pass_years(tab, 1)
+  for (worry, line) in before { expect is_shown(tab, worry) == (line != will_lift) }
 }
