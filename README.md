@@ -35,6 +35,30 @@ The brief leaves these open, so they're this page's choices.
 - Two things combine only if both have been found and both are within reach. A fear keeps the child
   from its two things until another combination settles it.
 
+## When a worry lifts
+
+A worry is a fear or an awkward question, and its riddle points to two things. It lifts when the
+child picks up one of them, and all of these hold at that moment:
+
+- Both things have been found, counting the one in hand, and both are within reach.
+- The worry began in an earlier year, and the child is old enough. That's 5 for a fear, 8 for "Who
+  is the other child?", 9 for "Who planted me?", 10 for "Are we poor?", and 13 for "Why didn't you
+  write back?" and "Was it because of me?"
+- For a question, neither thing is feared. For a fear, the other thing may be, but the child never
+  picks up a feared one. A fear that the year's first thing lifts doesn't hold up its second.
+- The thing isn't lifting another worry. It lifts one at most, the highest in the notebook's list
+  that it can.
+
+Under each riddle, the notebook shows the first of these that applies to the year being arranged, or
+nothing if none does. They name no thing.
+
+1. "Will lift this year.", if letting the year go by now would lift it. This follows every move.
+2. "Not before 10.", with that worry's own age, if the child is too young.
+3. "Another worry has to lift first.", if as the year begins the child fears either of a question's
+   two things, or both of a fear's.
+
+After the last year there's no list, and the worries that are left are in the child's note.
+
 ## The rules, and how they're checked
 
 These are proved for every way of arranging the house. Most are claims on the type `Childhood`, in
@@ -52,6 +76,9 @@ site/src/rules/childhood.stet.
 - **A memory never mentions something that hadn't been found.** This is proved of the mentions that
   are marked in the prose, as in `[fiddle]`. That every mention is marked is only tested, by
   searching all the prose for a list of words that would give each thing away.
+- **An open worry is gone after a year if, and only if, the forecast was that it would lift.** This
+  is proved of the forecast, in site/src/rules/forecast.stet. That the notebook shows the forecast
+  for the house as it stands is only tested, and so are its other two lines.
 - The thing that the child takes from home is one that they found. No two things share a shelf, and
   the house never differs from the year before's in more than three things.
 
@@ -60,7 +87,8 @@ figures, dragging, saving, two tabs at once, and that a scene's picture leaves o
 found. So are when a combination happens and what the note says.
 
 Only your arrangements are saved, and the childhood is worked out from them. So a later version that
-changes how the child behaves would retell a saved childhood differently.
+changes how the child behaves would retell a saved childhood differently. A test compares 200
+childhoods with a record of them, so that this would be noticed.
 
 ## The code
 
