@@ -1,4 +1,6 @@
 import test_tabs { css, open_blank_tab, open_tab }
+import ./rules/game { save_of }
+import ./rules/house as plan { Move }
 import ./views/house { pass_years, shelve }
 
 with test_tabs
@@ -26,6 +28,19 @@ test "a damaged save gives a new game" {
   tab.visit("/")
   pass_years(tab, 1)
   expect tab.is_visible("Wren at 2")
+}
+
+test "a save that moved four things in a year gives a new game, and is set aside" {
+  var moves: List<Move> = [:shelve(:fiddle, :bed), :shelve(:seeds, :crate), :carry(:stool, :study)]
+  is_fair = each(true, false)
+  if not is_fair { moves.push(:shelve(:letters, :armchair)) }
+  saved = "\{\"game\":{save_of([[], moves, []])}}"
+  tab = open_blank_tab()
+  tab.store(:local, "childhood", saved)
+  tab.visit("/")
+  pass_years(tab, 1)
+  expect tab.is_visible(if is_fair { "Wren at 5" } else { "Wren at 2" })
+  expect (tab.stored(:local, "childhood.unread") == saved) == not is_fair
 }
 
 test "the game goes on when it can't be saved" {

@@ -1,15 +1,18 @@
 // The parent's side of things: the years that have gone by, and the one that's being arranged.
 import json { Json }
 import ./growth { Age, last_age }
-import ./house { Home, Move }
+import ./house { Furniture, Home, Movable, Move }
+import ./things { Thing }
 
 pub const moves_a_year = 3
 
 fn latest(years: [Home]) -> Home { years.last() else Home() }
 
+// A save that breaks one of these claims isn't loaded.
 pub type Game { pub readonly years: List<Home>, pub readonly home: Home }
   claim @years.size <= last_age
   claim @home.changes_since(latest(@years)) <= moves_a_year
+  claim every i, year in @years { year.changes_since(latest(@years[..i])) <= moves_a_year }
 
 pub Game is Json
 
@@ -23,25 +26,81 @@ pub fn Game.age(self) -> Age { min(@years.size + 1, last_age) }
 // Only where things end up counts, so putting one back returns its move.
 pub fn Game.moves_left(self) -> Int { moves_a_year - @home.changes_since(latest(@years)) }
 
+fn moved(home: Home, move: Move) -> Home {
+  var after = copy home
+  after.apply(move)
+  after
+}
+
 pub fn Game.allows(self, move: Move) -> Bool {
-  var home = copy @home
-  home.apply(move)
-  not @is_over() and home.changes_since(latest(@years)) <= moves_a_year
+  not @is_over() and moved(@home, move).changes_since(latest(@years)) <= moves_a_year
 }
 
 pub fn Game.rearrange(edit self, move: Move) -> Bool {
   claim @years == old @years
-  claim result or @home == old @home
+  claim @home == if result { moved(old @home, move) } else { old @home }
+  claim result == (@years.size < 18 and moved(old @home, move).changes_since(latest(@years)) <= 3)
 
   if not @allows(move) { return false }
   @home.apply(move)
   true
 }
 
-pub fn Game.put_everything_back(edit self) { @home = latest(@years) }
+pub fn Game.put_everything_back(edit self) {
+  claim @years == old @years and @moves_left() == 3
+
+  @home = latest(@years)
+}
 
 pub fn Game.pass_a_year(edit self) {
   claim @years == if (old self).is_over() { old @years } else { old @years + [old @home] }
+  claim @home == old @home
 
   if not @is_over() { @years.push(@home) }
+}
+
+spec fn has_moved(movable: Movable, before: Home, after: Home) -> Bool {
+  match movable {
+    :thing(thing) => before.shelf_of(thing) != after.shelf_of(thing)
+    :furniture(furniture) => before.room_of(furniture) != after.room_of(furniture)
+  }
+}
+
+// The limit in a player's words, without the code that counts. The last year is the one that's
+// being arranged.
+pub proof fn no_year_moves_four_things(game: Game, year: Int, movables: [Movable]) {
+  spec homes = [Home()] + game.years + [game.home]
+
+  require 1 <= year < homes.size and movables.all_distinct(movable => movable)
+  require every movable in movables { has_moved(movable, homes[year - 1], homes[year]) }
+
+  claim movables.size <= 3
+
+  every_move_counts(homes[year - 1], homes[year], movables)
+}
+
+proof fn every_move_counts(before: Home, after: Home, movables: [Movable]) {
+  require movables.all_distinct(movable => movable)
+  require every movable in movables { has_moved(movable, before, after) }
+  claim movables.size <= after.changes_since(before)
+
+  things = Thing.all.filter(thing => after.shelf_of(thing) != before.shelf_of(thing))
+  pieces = Furniture.all.filter(piece => after.room_of(piece) != before.room_of(piece))
+  counted =
+    things.map(thing => Movable.thing(thing)) + pieces.map(piece => Movable.furniture(piece))
+  prove counted.size == after.changes_since(before)
+  prove every movable in movables { counted.has(movable) } by {
+    match movable {
+      :thing(thing) => {
+        prove Thing.all.has(thing)
+        prove things.has(thing)
+      }
+      :furniture(piece) => {
+        prove Furniture.all.has(piece)
+        prove pieces.has(piece)
+      }
+    }
+  }
+
+  pigeonhole(movables, movable => movable, counted)
 }

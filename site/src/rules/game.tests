@@ -34,3 +34,38 @@ test "a saved game reads back, unless it has two things on one shelf" {
   expect json.try_decode<Game>(saved) == Game()
   expect json.try_decode<Game>(saved.replace("wardrobe", "mantel")) is none
 }
+
+// A save as it might be written by hand. Each year's moves are made, however many there are.
+pub fn save_of(years: [List<Move>]) -> Text {
+  var home = Home(), homes = List<Home>()
+  for moves in years {
+    for move in moves { home.apply(move) }
+    homes.push(home)
+  }
+
+  "\{\"years\":{json.encode(homes)},\"home\":{json.encode(home)}}"
+}
+
+test "a save is refused if any one of its years moved four things" {
+  year = each(0, 1, 9, 17)
+  var years = List.filled(18, List<Move>())
+  years[year] = [:shelve(:fiddle, :bed), :shelve(:seeds, :crate), :carry(:stool, :study)]
+  expect json.try_decode<Game>(save_of(years)) is not none
+  years[year].push(each(Move.shelve(:letters, :armchair), Move.carry(:ladder, :bedroom)))
+  expect json.try_decode<Game>(save_of(years)) is none
+}
+
+test "a save is refused if it has a nineteenth year" {
+  expect json.try_decode<Game>(save_of(List.filled(19, List<Move>()))) is none
+}
+
+test "every game that can be played reads back" (years: [[Move; 4]; 18]) {
+  var game = Game()
+  for moves in years {
+    for move in moves { _ = game.rearrange(move) }
+    expect json.try_decode<Game>(json.encode(game)) == game
+    game.pass_a_year()
+  }
+
+  expect json.try_decode<Game>(json.encode(game)) == game
+}

@@ -95,6 +95,20 @@ pub fn Home.apply(edit self, move: Move) {
     :carry(furniture, room) => @room_of(furniture) == room
   }
 
+  // Nothing else moves.
+  claim every other: Thing {
+    was_on = (old self).shelf_of(other)
+    @shelf_of(other) == match move {
+      :shelve(thing, shelf) if other == thing => shelf
+      :shelve(thing, shelf) if was_on == shelf => (old self).shelf_of(thing)
+      else => was_on
+    }
+  }
+
+  claim every other: Furniture {
+    @room_of(other) == (old self).room_of(other) or move == :carry(other, @room_of(other))
+  }
+
   match move {
     :shelve(thing, shelf) => match @shelves.find(shelf) {
       some(other) => @shelves.swap(Int(thing), other)
