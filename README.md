@@ -30,10 +30,16 @@ The brief leaves these open, so they're this page's choices.
   stepladder 60 cm from seven. Each helps only in its own room, and they don't stack.
 - There are four stages: 1 to 3, 4 to 7, 8 to 12, and 13 to 18. A thing is investigated at most once
   in each. There's time for two things a year from 4 to 12, and otherwise one.
+- An interest's strength is 1 for each memory that fed it, and 2 for each combination that did.
 - A thing's appeal is the strength of the interest that it would feed, plus 2 if it has never been
   found, plus 5 if it's on the bed. A tie goes to the higher shelf. Nothing is random.
-- Two things combine only if both have been found and both are within reach. A fear keeps the child
-  from its two things until another combination settles it.
+- Two things combine when the child picks up one of them, both have been found and are within
+  reach, neither is feared, and the child's age is in that combination's range. Each combination
+  happens once, and a thing makes one at a time: the first that it can in the table in
+  site/src/rules/combinations.stet, unless it lifts a worry. June comes only in a year after "Why
+  didn't you write back?" has lifted.
+- A fear keeps the child from its two things until another combination settles it.
+- A story brings in a second thing only if that has been found, is within reach and isn't feared.
 
 ## When a worry lifts
 

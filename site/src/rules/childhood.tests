@@ -1,9 +1,15 @@
 import codec
 import random
 import sha256 { Sha256 }
+import ./combinations { Combination }
+import ./forecast { forecast_for }
+import ./growth { Stage }
 import ./house { Move, Room, Shelf }
-import ./prose { plain_text }
-import ./vocabulary { named_in }
+import ./meaning { Interest }
+import ./mind { open_worries, strength }
+import ./model { Event, Model }
+import ./prose { parse, plain_text }
+import ./vocabulary { marked_in, named_in }
 
 // Makes each year's moves, and then lives that year.
 pub fn raised_by(years: [List<Move>]) -> Childhood {
@@ -80,7 +86,7 @@ test "a thing that's put back out of reach combines with nothing" {
 }
 
 // Three moves a year, which are the same for the same seed.
-fn moves_from(seed: Int) -> List<List<Move>> {
+pub fn moves_from(seed: Int) -> List<List<Move>> {
   var rng = random.new(seed)
   List.filled_by(last_age, _ => List.filled_by(3, _ => {
     if rng.below(6) == 0 {
@@ -102,4 +108,59 @@ test "the same arrangements give the childhoods that they always have" {
 
   expect codec.hex(events.digest())
     == "e601f0b5f0d4f438260981dc2c0329b3fb06bd560e7b3d0deffb25f3edcb70e8"
+}
+
+fn expect_to_recall(memory: Memory, event: Event, stage: Stage) {
+  expect (memory.thing, memory.step, memory.is_discovery, memory.combination)
+    == (event.thing, event.step, event.is_discovery, event.combination)
+
+  meaning = meaning_of(event.thing, stage)
+  var story = parse(meaning.story)
+  echo = parse(meaning.echo)
+  if not echo.is_empty() and marked_in(echo).all(thing => event.company.has(thing)) {
+    story += [Piece { words: " " }] + echo
+  }
+
+  expect memory.story == story
+  expect memory.sequel == if event.combination is some(made) { parse(sequel_of(made)) } else { [] }
+}
+
+// Raises both children in the same homes, as the page does, and returns the combinations made.
+fn compare_with_model(years: [List<Move>]) -> List<Combination> {
+  var home = Home(), childhood = Childhood(), model = Model {}
+  for moves in years {
+    for move in moves { home.apply(move) }
+    coming = childhood.next_year(home)
+    for worry in model.worries() {
+      expect forecast_for(childhood.memories, coming, model.age + 1, worry)
+        == model.forecast(home, worry)
+    }
+
+    events = model.live(home)
+    childhood.live_a_year(home)
+    expect childhood.memories_at(model.age) == coming and coming.size == events.size
+    for i, memory in coming { expect_to_recall(memory, events[i], model.stage) }
+
+    past = childhood.memories
+    expect open_worries(past) == model.worries()
+    expect Interest.all.map(interest => strength(past, interest)) == model.points[..]
+    for thing in Thing.all {
+      expect is_afraid_of(past, thing) == model.fears(thing)
+      expect found_at(past, thing) == model.found.get(thing)
+    }
+  }
+
+  expect raised_in(childhood.homes) == childhood
+  model.made
+}
+
+test "a drawn childhood goes as README.md says" (years: [[Move; 3]; 18]) {
+  _ = compare_with_model(years.map(moves => moves.map(move => move)))
+}
+
+test "so do 200 more, which between them make every combination" {
+  set_time_limit(120s)
+  var made = List<Combination>()
+  for seed in 0..200 { made += compare_with_model(moves_from(seed)) }
+  expect Combination.all.filter(combination => not made.has(combination)) == []
 }
