@@ -7,13 +7,10 @@ import ./meaning { meaning_of }
 import ./memory { Memory, found_at }
 import ./mind { combine, is_afraid_of }
 import ./prose { Piece, tell }
-import ./reach { can_reach, gets_to, step_for }
+import ./reach { can_reach, step_for }
+import ./rulebook { gets_to, is_found, is_the_choice }
 import ./sequels { sequel_of }
 import ./things { Thing }
-
-spec fn is_found(memories: [Memory], thing: Thing) -> Bool {
-  any memory in memories { memory.thing == thing }
-}
 
 spec fn mentions_only_finds(passage: [Piece], past: [Memory], in_hand: Thing) -> Bool {
   every piece in passage {
@@ -31,7 +28,7 @@ pub type Childhood { pub readonly homes: List<Home>, pub readonly memories: List
   }
   // Each thing was the child's own choice, given the memories before it.
   claim every i, memory in @memories {
-    choose(@memories[..i], @homes[memory.age - 1], memory.age) == memory.thing
+    is_the_choice(@memories[..i], @homes[memory.age - 1], memory.age, memory.thing)
   }
   // Memories are in order of age.
   claim every i, later in @memories {

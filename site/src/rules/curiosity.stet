@@ -1,10 +1,14 @@
 // How the child chooses what to investigate.
 import ./growth { Age, stage_at }
-import ./house { Home }
+import ./house { Home, Shelf }
 import ./meaning { Interest, meaning_of }
 import ./memory { Memory, found_at }
 import ./mind { is_afraid_of, strength }
 import ./reach { can_reach }
+import ./rulebook {
+  appeal_of, has_nothing_to_pick_up, interest_fed_by, is_found, is_the_choice, may_pick_up,
+  points_for, wins_over,
+}
 import ./things { Thing }
 
 const pull_of_the_new = 2
@@ -18,6 +22,8 @@ fn interest_in(past: [Memory], age: Age, thing: Thing) -> Int {
 }
 
 fn appeal(past: [Memory], home: Home, age: Age, thing: Thing) -> Int {
+  claim result == appeal_of(past, home, age, thing)
+
   novelty = if found_at(past, thing) is none { pull_of_the_new } else { 0 }
   hint = if home.shelf_of(thing) == :bed { pull_of_a_hint } else { 0 }
   interest_in(past, age, thing) + novelty + hint
@@ -29,29 +35,23 @@ pub fn is_done_with(past: [Memory], age: Age, thing: Thing) -> Bool {
 }
 
 fn is_open(past: [Memory], home: Home, age: Age, thing: Thing) -> Bool {
+  claim result == may_pick_up(past, home, age, thing)
+
   can_reach(home, age, home.shelf_of(thing))
     and not is_done_with(past, age, thing)
     and not is_afraid_of(past, thing)
 }
 
 pub fn choose(past: [Memory], home: Home, age: Age) -> Thing? {
-  claim (result is none) == not any thing: Thing { is_open(past, home, age, thing) }
-  claim if result is some(chosen) { is_open(past, home, age, chosen) }
-  claim if result is some(chosen) {
-    every other: Thing {
-      if is_open(past, home, age, other) {
-        appeal(past, home, age, other) <= appeal(past, home, age, chosen)
-      }
-    }
-  }
+  claim (result is none) == has_nothing_to_pick_up(past, home, age)
+  claim if result is some(chosen) { is_the_choice(past, home, age, chosen) }
 
   // Without novelty or the bed to help it, a thing never wins over one that's of more interest.
-  claim if result is some(chosen)
-      and found_at(past, chosen) is not none
-      and home.shelf_of(chosen) != :bed {
+  claim if result is some(chosen) and is_found(past, chosen) and home.shelf_of(chosen) != :bed {
     every other: Thing {
-      if is_open(past, home, age, other) {
-        interest_in(past, age, other) <= interest_in(past, age, chosen)
+      if may_pick_up(past, home, age, other) {
+        points_for(past, interest_fed_by(other, age))
+          <= points_for(past, interest_fed_by(chosen, age))
       }
     }
   }
@@ -61,5 +61,23 @@ pub fn choose(past: [Memory], home: Home, age: Age) -> Thing? {
 
 // A tie goes to the higher shelf, since that's the one that has been out of reach the longest.
 fn favorite(things: [Thing], past: [Memory], home: Home, age: Age) -> Thing? {
+  claim (result is none) == things.is_empty()
+  claim if result is some(best) {
+    things.has(best)
+      and every other in things { other == best or wins_over(past, home, age, best, other) }
+  }
+
+  proof no_two_things_are_level(home)
   things.max_by(thing => (appeal(past, home, age, thing), home.shelf_of(thing).height))
+}
+
+// So the higher shelf settles every tie.
+proof fn no_two_things_are_level(home: Home) {
+  claim every a: Thing {
+    every b: Thing { a == b or home.shelf_of(a).height != home.shelf_of(b).height }
+  }
+
+  prove every a: Shelf {
+    every b: Shelf { a == b or a.height != b.height }
+  }
 }

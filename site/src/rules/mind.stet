@@ -3,6 +3,7 @@ import ./combinations { Combination, Outcome }
 import ./growth { Age }
 import ./meaning { Interest }
 import ./memory { Memory }
+import ./rulebook { is_feared, is_worried, points_for }
 import ./things { Thing }
 import ./worries { Worry }
 
@@ -10,11 +11,15 @@ fn led_to(memory: Memory, outcome: Outcome) -> Bool { memory.combination?.outcom
 
 // An interest grows by one for each thing that feeds it, and by two for each combination.
 pub fn strength(past: [Memory], interest: Interest) -> Int {
+  claim result == points_for(past, interest)
+
   past.count(memory => memory.interest() == interest)
     + 2 * past.count(memory => led_to(memory, :kindles(interest)))
 }
 
 pub fn open_worries(past: [Memory]) -> List<Worry> {
+  claim every worry: Worry { result.has(worry) == is_worried(past, worry) }
+
   Worry.all.filter(
     worry => past.any(memory => led_to(memory, :raises(worry))) and not is_settled(past, worry)
   )
@@ -26,6 +31,8 @@ pub fn is_settled(past: [Memory], worry: Worry) -> Bool {
 
 // While a fear lasts, the child keeps away from both of the things that caused it.
 pub fn is_afraid_of(past: [Memory], thing: Thing) -> Bool {
+  claim result == is_feared(past, thing)
+
   past.any(memory => {
     cause = memory.combination else return false
     :raises(worry) = cause.outcome else return false

@@ -1,18 +1,8 @@
 // What height and furniture allow.
 import ./growth { Age, stretch_at }
 import ./house { Furniture, Home, Room, Shelf }
+import ./rulebook { gets_to, is_in_reach }
 import ./things { Thing }
-
-// The rule as the brief gives it: standing on `step`, or else on the floor, gets a hand to the
-// shelf.
-pub spec fn gets_to(home: Home, age: Age, shelf: Shelf, step: Furniture?) -> Bool {
-  match step {
-    none => shelf.height <= stretch_at(age)
-    some(furniture) => home.room_of(furniture) == shelf.room
-      and age >= furniture.from_age
-      and shelf.height <= stretch_at(age) + furniture.lift
-  }
-}
 
 // What this furniture adds in a room, which is nothing if it's elsewhere or too hard to climb.
 fn lift_from(furniture: Furniture, home: Home, age: Age, room: Room) -> Int {
@@ -25,14 +15,15 @@ pub fn reach_in(home: Home, age: Age, room: Room) -> Int {
 }
 
 pub fn can_reach(home: Home, age: Age, shelf: Shelf) -> Bool {
-  claim result
-    == (gets_to(home, age, shelf, none) or any step: Furniture { gets_to(home, age, shelf, step) })
+  claim result == is_in_reach(home, age, shelf)
 
   shelf.height <= reach_in(home, age, shelf.room)
 }
 
 // How far a thing is above the child's reach. It's within reach if that's zero or less.
 pub fn gap_to(home: Home, age: Age, thing: Thing) -> Int {
+  claim (result <= 0) == is_in_reach(home, age, home.shelf_of(thing))
+
   shelf = home.shelf_of(thing)
   shelf.height - reach_in(home, age, shelf.room)
 }
@@ -46,6 +37,7 @@ pub fn step_for(home: Home, age: Age, shelf: Shelf) -> Furniture? {
   proved require can_reach(home, age, shelf)
   claim gets_to(home, age, shelf, result)
   claim (result is none) == gets_to(home, age, shelf, none)
+  claim result != Furniture.ladder or not gets_to(home, age, shelf, Furniture.stool)
 
   gap = shelf.height - stretch_at(age)
   if gap <= 0 { return none }

@@ -1,0 +1,107 @@
+// README.md's rules for the child, with its own numbers, for claims to use. They read the tables of
+// shelves, heights, meanings and combinations, but they must never call the code that they judge,
+// or one slip would change both.
+import ./combinations { Outcome }
+import ./growth { Age, Stage, height_at }
+import ./house { Furniture, Home, Shelf }
+import ./meaning { Interest, meaning_of }
+import ./memory { Memory }
+import ./things { Thing }
+import ./worries { Worry }
+
+// Standing on `step`, or else on the floor, gets a hand to the shelf. An arm adds a fifth.
+pub spec fn gets_to(home: Home, age: Age, shelf: Shelf, step: Furniture?) -> Bool {
+  (lift, from_age) = match step {
+    none => (0, 1)
+    some(:stool) => (30, 2)
+    some(:ladder) => (60, 7)
+  }
+
+  is_there = if step is some(furniture) { home.room_of(furniture) == shelf.room } else { true }
+  is_there and age >= from_age and 10 * (shelf.height - lift) <= 12 * height_at(age)
+}
+
+pub spec fn is_in_reach(home: Home, age: Age, shelf: Shelf) -> Bool {
+  gets_to(home, age, shelf, none) or any step: Furniture { gets_to(home, age, shelf, step) }
+}
+
+pub spec fn stage_of(age: Age) -> Stage {
+  if age <= 3 { :toddler } else if age <= 7 { :little } else if age <= 12 { :middle } else { :teen }
+}
+
+pub spec fn is_found(past: [Memory], thing: Thing) -> Bool {
+  any memory in past { memory.thing == thing }
+}
+
+pub spec fn came_to(memory: Memory, outcome: Outcome) -> Bool {
+  memory.combination is some(made) and made.outcome == outcome
+}
+
+pub spec fn is_worried(past: [Memory], worry: Worry) -> Bool {
+  began = any memory in past { came_to(memory, :raises(worry)) }
+  lifted = any memory in past { came_to(memory, :settles(worry)) }
+  began and not lifted
+}
+
+// The fear that keeps the child from each thing, if there is one.
+pub spec fn fear_of(thing: Thing) -> Worry? {
+  match thing {
+    :tales | :clock => :wolf
+    :shell | :radio => :sea
+    :matches | :paints => :fire
+    :photograph | :recipes => :loss
+    :telescope | :atlas => :sky
+    :fiddle | :seeds | :letters | :toolbox => none
+  }
+}
+
+pub spec fn is_feared(past: [Memory], thing: Thing) -> Bool {
+  fear_of(thing) is some(fear) and is_worried(past, fear)
+}
+
+pub spec fn interest_fed_by(thing: Thing, age: Age) -> Interest {
+  opaque
+
+  meaning_of(thing, stage_of(age)).interest
+}
+
+pub spec fn points_for(past: [Memory], interest: Interest) -> Int {
+  opaque
+
+  past.count(memory => interest_fed_by(memory.thing, memory.age) == interest)
+    + 2 * past.count(memory => came_to(memory, :kindles(interest)))
+}
+
+pub spec fn may_pick_up(past: [Memory], home: Home, age: Age, thing: Thing) -> Bool {
+  opaque
+
+  is_in_reach(home, age, home.shelf_of(thing))
+    and not is_feared(past, thing)
+    and every memory in past {
+      memory.thing != thing or stage_of(memory.age) != stage_of(age)
+    }
+}
+
+pub spec fn appeal_of(past: [Memory], home: Home, age: Age, thing: Thing) -> Int {
+  points_for(past, interest_fed_by(thing, age))
+    + (if is_found(past, thing) { 0 } else { 2 })
+    + (if home.shelf_of(thing) == :bed { 5 } else { 0 })
+}
+
+pub spec fn wins_over(past: [Memory], home: Home, age: Age, thing: Thing, other: Thing) -> Bool {
+  lead = appeal_of(past, home, age, thing) - appeal_of(past, home, age, other)
+  lead > 0 or (lead == 0 and home.shelf_of(thing).height > home.shelf_of(other).height)
+}
+
+// Only one thing can win over all the others, so this leaves nothing to chance.
+pub spec fn is_the_choice(past: [Memory], home: Home, age: Age, thing: Thing) -> Bool {
+  may_pick_up(past, home, age, thing) and every other: Thing {
+    other == thing
+      or not may_pick_up(past, home, age, other)
+      or wins_over(past, home, age, thing, other)
+  }
+}
+
+pub spec fn has_nothing_to_pick_up(past: [Memory], home: Home, age: Age) -> Bool {
+  every thing: Thing { not may_pick_up(past, home, age, thing) }
+}
