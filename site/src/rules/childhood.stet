@@ -1,5 +1,6 @@
 // A childhood is the house as it stood each year, and what the child made of it. The brief's rules
 // are claims on this type, so no code can make a childhood that breaks them.
+import ./combinations { Combination }
 import ./curiosity { choose }
 import ./growth { Age, height_at, last_age, stage_at }
 import ./house { Furniture, Home }
@@ -8,14 +9,27 @@ import ./memory { Memory, found_at }
 import ./mind { combine, is_afraid_of }
 import ./prose { Piece, tell }
 import ./reach { can_reach, step_for }
-import ./rulebook { gets_to, is_found, is_the_choice }
+import ./rulebook {
+  came_to, can_make, can_lift, is_a_fear, is_feared, is_worried, remedy_for, found_and_in_reach,
+  gets_to, is_found, is_the_choice, is_the_combination,
+}
 import ./sequels { sequel_of }
 import ./things { Thing }
+import ./worries { Worry }
+
+part worrying
 
 spec fn mentions_only_finds(passage: [Piece], past: [Memory], in_hand: Thing) -> Bool {
   every piece in passage {
     if piece.thing is some(thing) { thing == in_hand or is_found(past, thing) }
   }
+}
+
+spec fn combines_by_the_rules(past: [Memory], home: Home, memory: Memory) -> Bool {
+  opaque
+
+  at_hand = found_and_in_reach(past, home, memory.age, memory.thing)
+  is_the_combination(past, memory.age, memory.thing, at_hand, memory.combination)
 }
 
 pub type Childhood { pub readonly homes: List<Home>, pub readonly memories: List<Memory> }
@@ -29,6 +43,10 @@ pub type Childhood { pub readonly homes: List<Home>, pub readonly memories: List
   // Each thing was the child's own choice, given the memories before it.
   claim every i, memory in @memories {
     is_the_choice(@memories[..i], @homes[memory.age - 1], memory.age, memory.thing)
+  }
+  // Each thing combined just as the rules say, given the memories before it.
+  claim every i, memory in @memories {
+    combines_by_the_rules(@memories[..i], @homes[memory.age - 1], memory)
   }
   // Memories are in order of age.
   claim every i, later in @memories {
@@ -82,6 +100,7 @@ fn investigate(past: [Memory], home: Home, age: Age, thing: Thing) -> Memory {
   proved require can_reach(home, age, home.shelf_of(thing))
   claim mentions_only_finds(result.story, past, thing)
   claim mentions_only_finds(result.sequel, past, thing)
+  claim combines_by_the_rules(past, home, result)
 
   shelf = home.shelf_of(thing)
   meaning = meaning_of(thing, stage_at(age))
@@ -104,6 +123,7 @@ fn investigate(past: [Memory], home: Home, age: Age, thing: Thing) -> Memory {
 // left out, or the child would be playing with it on the top shelf.
 fn things_at_hand(past: [Memory], home: Home, age: Age, in_hand: Thing) -> List<Thing> {
   claim every thing in result { thing == in_hand or is_found(past, thing) }
+  claim result == found_and_in_reach(past, home, age, in_hand)
 
   Thing.all.filter(thing => {
     is_known = thing == in_hand or past.any(memory => memory.thing == thing)

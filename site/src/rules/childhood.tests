@@ -1,7 +1,6 @@
 import codec
 import random
 import sha256 { Sha256 }
-import ./combinations { Combination }
 import ./forecast { forecast_for }
 import ./growth { Stage }
 import ./house { Move, Room, Shelf }

@@ -3,7 +3,7 @@ import ./combinations { Combination, Outcome }
 import ./growth { Age }
 import ./meaning { Interest }
 import ./memory { Memory }
-import ./rulebook { is_feared, is_worried, points_for }
+import ./rulebook { can_make, is_feared, is_the_combination, is_worried, points_for }
 import ./things { Thing }
 import ./worries { Worry }
 
@@ -47,13 +47,25 @@ pub fn combine(past: [Memory], age: Age, thing: Thing, at_hand: [Thing]) -> Comb
     every memory in past { memory.combination != made }
   }
 
-  Combination.all.first_where(
-    combination => combination.involves(thing)
-      and at_hand.has(combination.first)
-      and at_hand.has(combination.second)
-      and is_due(past, age, combination)
-      and dares(past, combination)
-  )
+  claim is_the_combination(past, age, thing, at_hand, result)
+
+  Combination.all.first_where(combination => is_possible(past, age, thing, at_hand, combination))
+}
+
+fn is_possible(
+  past: [Memory],
+  age: Age,
+  thing: Thing,
+  at_hand: [Thing],
+  combination: Combination,
+) -> Bool {
+  claim result == can_make(past, age, thing, at_hand, combination)
+
+  combination.involves(thing)
+    and at_hand.has(combination.first)
+    and at_hand.has(combination.second)
+    and is_due(past, age, combination)
+    and dares(past, combination)
 }
 
 fn is_due(past: [Memory], age: Age, combination: Combination) -> Bool {

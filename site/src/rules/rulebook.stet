@@ -1,7 +1,7 @@
 // README.md's rules for the child, with its own numbers, for claims to use. They read the tables of
 // shelves, heights, meanings and combinations, but they must never call the code that they judge,
 // or one slip would change both.
-import ./combinations { Outcome }
+import ./combinations { Combination, Outcome }
 import ./growth { Age, Stage, height_at }
 import ./house { Furniture, Home, Shelf }
 import ./meaning { Interest, meaning_of }
@@ -104,4 +104,88 @@ pub spec fn is_the_choice(past: [Memory], home: Home, age: Age, thing: Thing) ->
 
 pub spec fn has_nothing_to_pick_up(past: [Memory], home: Home, age: Age) -> Bool {
   every thing: Thing { not may_pick_up(past, home, age, thing) }
+}
+
+// The things that have been found, counting the one in hand, and are within reach.
+pub spec fn found_and_in_reach(past: [Memory], home: Home, age: Age, in_hand: Thing) -> [Thing] {
+  Thing.all.filter(
+    thing => (thing == in_hand or is_found(past, thing))
+      and is_in_reach(home, age, home.shelf_of(thing))
+  )
+}
+
+// The two things that a worry's riddle points to, and the age from which they help.
+pub spec fn remedy_for(worry: Worry) -> (Thing, Thing, Int) {
+  match worry {
+    :wolf => (:tales, :paints, 5)
+    :sea => (:shell, :atlas, 5)
+    :fire => (:matches, :recipes, 5)
+    :loss => (:photograph, :seeds, 5)
+    :sky => (:telescope, :tales, 5)
+    :babies => (:seeds, :telescope, 9)
+    :other_child => (:photograph, :letters, 8)
+    :money => (:toolbox, :recipes, 10)
+    :silence => (:letters, :recipes, 13)
+    :regret => (:paints, :shell, 13)
+  }
+}
+
+pub spec fn is_a_fear(worry: Worry) -> Bool { worry is :wolf | :sea | :fire | :loss | :sky }
+
+pub spec fn came_before(past: [Memory], age: Age, outcome: Outcome) -> Bool {
+  any memory in past { memory.age < age and came_to(memory, outcome) }
+}
+
+pub spec fn can_lift(
+  past: [Memory],
+  age: Age,
+  in_hand: Thing,
+  at_hand: [Thing],
+  worry: Worry,
+) -> Bool {
+  (one, other, from_age) = remedy_for(worry)
+  (in_hand == one or in_hand == other)
+    and at_hand.has(one)
+    and at_hand.has(other)
+    and is_worried(past, worry)
+    and came_before(past, age, :raises(worry))
+    and age >= from_age
+    and (is_a_fear(worry) or not (is_feared(past, one) or is_feared(past, other)))
+}
+
+pub spec fn can_make(
+  past: [Memory],
+  age: Age,
+  in_hand: Thing,
+  at_hand: [Thing],
+  row: Combination,
+) -> Bool {
+  opaque
+
+  if row.outcome is :settles(worry) { return can_lift(past, age, in_hand, at_hand, worry) }
+  (in_hand == row.first or in_hand == row.second)
+    and at_hand.has(row.first)
+    and at_hand.has(row.second)
+    and not (is_feared(past, row.first) or is_feared(past, row.second))
+    and row.from <= age <= row.until
+    and (row != :june_comes or came_before(past, age, :settles(:silence)))
+    and every memory in past { memory.combination != row }
+}
+
+// It's the first in the table that can be made, and it's none only if none can.
+pub spec fn is_the_combination(
+  past: [Memory],
+  age: Age,
+  in_hand: Thing,
+  at_hand: [Thing],
+  made: Combination?,
+) -> Bool {
+  opaque
+
+  match made {
+    none => every row: Combination { not can_make(past, age, in_hand, at_hand, row) }
+    some(first) => can_make(past, age, in_hand, at_hand, first) and every row: Combination {
+      Int(row) >= Int(first) or not can_make(past, age, in_hand, at_hand, row)
+    }
+  }
 }
