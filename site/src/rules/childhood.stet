@@ -10,8 +10,8 @@ import ./mind { combine, is_afraid_of }
 import ./prose { Piece, tell }
 import ./reach { can_reach, step_for }
 import ./rulebook {
-  came_to, can_make, can_lift, is_a_fear, is_feared, is_worried, remedy_for, found_and_in_reach,
-  gets_to, is_found, is_the_choice, is_the_combination,
+  came_to, has_nothing_to_pick_up, things_a_year, can_make, can_lift, is_a_fear, is_feared,
+  is_worried, remedy_for, found_and_in_reach, gets_to, is_found, is_the_choice, is_the_combination,
 }
 import ./sequels { sequel_of }
 import ./things { Thing }
@@ -32,6 +32,16 @@ spec fn combines_by_the_rules(past: [Memory], home: Home, memory: Memory) -> Boo
   is_the_combination(past, memory.age, memory.thing, at_hand, memory.combination)
 }
 
+// A year has all the things that there's time for, unless nothing was left to pick up.
+spec fn is_a_full_year(memories: [Memory], home: Home, age: Age) -> Bool {
+  opaque
+
+  count = memories.count(memory => memory.age == age)
+  so_far = memories.filter(memory => memory.age <= age)
+  count == things_a_year(age)
+    or (count < things_a_year(age) and has_nothing_to_pick_up(so_far, home, age))
+}
+
 pub type Childhood { pub readonly homes: List<Home>, pub readonly memories: List<Memory> }
   claim @homes.size <= last_age
   // Each thing was where the parent had put it that year, and the child could get to it.
@@ -48,6 +58,7 @@ pub type Childhood { pub readonly homes: List<Home>, pub readonly memories: List
   claim every i, memory in @memories {
     combines_by_the_rules(@memories[..i], @homes[memory.age - 1], memory)
   }
+  claim every age in 1..=@homes.size { is_a_full_year(@memories, @homes[age - 1], age) }
   // Memories are in order of age.
   claim every i, later in @memories {
     every earlier in @memories[..i] { earlier.age <= later.age }
@@ -76,9 +87,9 @@ pub fn Childhood.live_a_year(edit self, home: Home) {
   claim @memories.size >= old @memories.size and @memories[..old @memories.size] == old @memories
 
   // A year is empty only if there was nothing to choose.
-  claim if choose(old @memories, home, @homes.size) is not none {
-    @memories.size > old @memories.size
-  }
+  claim (@memories.size == old @memories.size)
+    == has_nothing_to_pick_up(old @memories, home, @homes.size)
+  claim every memory in @memories[old @memories.size..] { memory.age == @homes.size }
 
   @homes.push(home)
   age: Age = @homes.size

@@ -29,6 +29,10 @@ pub spec fn stage_of(age: Age) -> Stage {
   if age <= 3 { :toddler } else if age <= 7 { :little } else if age <= 12 { :middle } else { :teen }
 }
 
+pub spec fn things_a_year(age: Age) -> Int {
+  if 4 <= age <= 12 { 2 } else { 1 }
+}
+
 pub spec fn is_found(past: [Memory], thing: Thing) -> Bool {
   any memory in past { memory.thing == thing }
 }
