@@ -102,9 +102,15 @@ pub fn Childhood.live_a_year(edit self, home: Home) {
 // The memories that a year in this home would add. There are none once the child has grown up.
 pub fn Childhood.next_year(self, home: Home) -> List<Memory> {
   if @homes.size == last_age { return [] }
-  var imagined = copy self
-  imagined.live_a_year(home)
-  imagined.memories[@memories.size..]
+  a_year_on(self, home).memories[@memories.size..]
+}
+
+pub fn a_year_on(childhood: Childhood, home: Home) -> Childhood {
+  require childhood.homes.size < last_age
+
+  var older = copy childhood
+  older.live_a_year(home)
+  older
 }
 
 fn investigate(past: [Memory], home: Home, age: Age, thing: Thing) -> Memory {
@@ -151,6 +157,24 @@ pub fn raised_in(homes: [Home]) -> Childhood {
   for home in homes { childhood.live_a_year(home) }
 
   childhood
+}
+
+// The page works the whole childhood out afresh after each year. That gives the same childhood as
+// before, with that year lived.
+pub proof fn one_more_year(homes: [Home], home: Home) {
+  require homes.size < last_age
+  claim if raised_in(homes) returns before
+      and raised_in(homes + [home]) returns after
+      and a_year_on(before, home) returns older {
+    after == older
+  }
+
+  prove every i in 0..=homes.size {
+    identical(
+      raised_in.given(homes).after(i).childhood,
+      raised_in.given(homes + [home]).after(i).childhood,
+    )
+  }
 }
 
 // What a parent counts on, in plain numbers that don't come from the rule of reach.

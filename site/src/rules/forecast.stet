@@ -1,6 +1,7 @@
 // What the parent is told about a worry, for the year that's being arranged.
-import ./childhood { Childhood }
+import ./childhood { Childhood, a_year_on, one_more_year, raised_in }
 import ./combinations { cure_for }
+import ./game { Game }
 import ./growth { Age, last_age }
 import ./house { Home }
 import ./memory { Memory }
@@ -25,15 +26,6 @@ pub fn forecast_for(past: [Memory], coming: [Memory], age: Age, worry: Worry) ->
   if is_held_up { :another_first } else { none }
 }
 
-// The step that `raised_in` takes for each year that has gone by.
-fn a_year_on(childhood: Childhood, home: Home) -> Childhood {
-  require childhood.homes.size < last_age
-
-  var older = copy childhood
-  older.live_a_year(home)
-  older
-}
-
 // An open worry is gone after the year if, and only if, the forecast was that it would lift.
 pub proof fn a_promise_is_kept(childhood: Childhood, home: Home, worry: Worry) {
   require childhood.homes.size < last_age and open_worries(childhood.memories).has(worry)
@@ -41,4 +33,30 @@ pub proof fn a_promise_is_kept(childhood: Childhood, home: Home, worry: Worry) {
     forecast = forecast_for(childhood.memories, coming, older.homes.size, worry)
     (forecast == Forecast.will_lift) == not open_worries(older.memories).has(worry)
   }
+}
+
+fn a_year_later(game: Game) -> Game {
+  var later = copy game
+  later.pass_a_year()
+  later
+}
+
+// These are the calls that the page makes, before and after the parent lets a year go by. The past
+// stays as it was, the new scene has just what sparkled, and the notebook's promises are kept.
+pub proof fn the_year_goes_as_foreseen(game: Game, worry: Worry) {
+  require not game.is_over()
+  claim if raised_in(game.years) returns before
+      and before.next_year(game.home) returns coming
+      and a_year_later(game) returns later
+      and raised_in(later.years) returns after {
+    forecast = forecast_for(before.memories, coming, game.age(), worry)
+
+    after.memories == before.memories + coming
+      and after.memories_at(game.age()) == coming
+      and if open_worries(before.memories).has(worry) {
+        (forecast == Forecast.will_lift) == not open_worries(after.memories).has(worry)
+      }
+  }
+
+  one_more_year(game.years, game.home)
 }
