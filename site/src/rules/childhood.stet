@@ -5,13 +5,14 @@ import ./curiosity { choose }
 import ./growth { Age, height_at, last_age, stage_at }
 import ./house { Furniture, Home }
 import ./meaning { meaning_of }
-import ./memory { Memory, found_at }
+import ./memory { Memory, found_at, found_before }
 import ./mind { combine, is_afraid_of }
 import ./prose { Piece, tell }
 import ./reach { can_reach, step_for }
 import ./rulebook {
   came_to, has_nothing_to_pick_up, things_a_year, can_make, can_lift, is_a_fear, is_feared,
-  is_worried, remedy_for, found_and_in_reach, gets_to, is_found, is_the_choice, is_the_combination,
+  is_worried, may_pick_up, remedy_for, found_and_in_reach, gets_to, is_found, is_the_choice,
+  is_the_combination,
 }
 import ./sequels { sequel_of }
 import ./things { Thing }
@@ -196,5 +197,24 @@ pub proof fn the_recorded_age_is_right(childhood: Childhood) {
     found_at(childhood.memories, memory.thing) is some(first)
       and first <= memory.age
       and (first == memory.age or not memory.is_discovery)
+  }
+}
+
+// The other things that a memory's picture may show are just those of earlier memories.
+pub proof fn a_picture_has_only_finds(childhood: Childhood, at: Int, thing: Thing) {
+  require 0 <= at < childhood.memories.size
+
+  spec memories = childhood.memories
+  claim found_before(memories, memories[at]).has(thing) == is_found(memories[..at], thing)
+
+  (past, memory) = (memories[..at], memories[at])
+
+  // No memory is repeated, so the search for this one finds its own place.
+  prove may_pick_up(past, childhood.homes[memory.age - 1], memory.age, memory.thing)
+  prove every earlier in past { earlier != memory }
+  prove memories.find(memory) == at
+  if past.find_where(earlier => earlier.thing == thing) is some(first) {
+    prove memories[first].is_discovery
+    prove past.filter(earlier => earlier.is_discovery).has(past[first])
   }
 }

@@ -1,11 +1,14 @@
 // What the parent is told about a worry, for the year that's being arranged.
-import ./childhood { Childhood, a_year_on, one_more_year, raised_in }
+import ./childhood {
+  Childhood, a_thing_lifts_the_first_worry_that_it_can, a_year_on, one_more_year, raised_in,
+}
 import ./combinations { cure_for }
 import ./game { Game }
 import ./growth { Age, last_age }
 import ./house { Home }
 import ./memory { Memory }
 import ./mind { is_afraid_of, is_settled, open_worries }
+import ./rulebook { came_to, is_a_fear, is_feared, is_worried, remedy_for }
 import ./worries { Worry }
 
 pub type Forecast = will_lift | not_before(Int) | another_first
@@ -13,6 +16,18 @@ pub type Forecast = will_lift | not_before(Int) | another_first
 // `coming` is what the year would bring. It's asked first, since the year's first thing may lift
 // a fear that stood in the way of its second.
 pub fn forecast_for(past: [Memory], coming: [Memory], age: Age, worry: Worry) -> Forecast? {
+  spec remedy = remedy_for(worry)
+  spec feared = Int(is_feared(past, remedy.0)) + Int(is_feared(past, remedy.1))
+  claim result is some(:will_lift)
+    or result
+      == if age < remedy.2 {
+        some(Forecast.not_before(remedy.2))
+      } else if feared == 2 or (feared == 1 and not is_a_fear(worry)) {
+        some(Forecast.another_first)
+      } else {
+        none
+      }
+
   if is_settled(coming, worry) { return :will_lift }
   cure = cure_for(worry)
   if age < cure.from { return :not_before(cure.from) }
@@ -59,4 +74,26 @@ pub proof fn the_year_goes_as_foreseen(game: Game, worry: Worry) {
   }
 
   one_more_year(game.years, game.home)
+}
+
+// A parent who reads "Not before 10." loses nothing by waiting, since no other way of arranging
+// the house would have lifted the worry.
+pub proof fn waiting_costs_nothing(
+  childhood: Childhood,
+  coming: [Memory],
+  other_home: Home,
+  worry: Worry,
+) {
+  require childhood.homes.size < last_age and is_worried(childhood.memories, worry)
+  require forecast_for(childhood.memories, coming, childhood.homes.size + 1, worry)
+    is some(:not_before(_))
+  claim if a_year_on(childhood, other_home) returns older { is_worried(older.memories, worry) }
+
+  if a_year_on(childhood, other_home) returns older {
+    prove every at in 0..older.memories.size {
+      not came_to(older.memories[at], :settles(worry))
+    } by {
+      a_thing_lifts_the_first_worry_that_it_can(older, at, worry)
+    }
+  }
 }

@@ -4,6 +4,7 @@ import ./growth { Age, stage_at }
 import ./house { Furniture, Shelf }
 import ./meaning { Interest, meaning_of }
 import ./prose { Passage }
+import ./rulebook { is_found }
 import ./things { Thing }
 import ./worries { Worry }
 
@@ -28,6 +29,11 @@ pub fn Memory.worry(self) -> Worry? {
 
 // The age at which a thing was first found, if it has been.
 pub fn found_at(past: [Memory], thing: Thing) -> Age? {
+  claim (result is none) == not is_found(past, thing)
+  claim if result is some(first) {
+    any memory in past { memory.thing == thing and memory.age == first }
+  }
+
   past.first_where(memory => memory.thing == thing)?.age
 }
 
