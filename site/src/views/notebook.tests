@@ -35,7 +35,7 @@ const will_lift = "Will lift this year."
 const another_first = "Another worry has to lift first."
 
 // Each listed worry, with whatever is written under its riddle.
-fn listed(tab: BrowserTab) -> List<(Worry, Text)> {
+pub fn listed(tab: BrowserTab) -> List<(Worry, Text)> {
   tab.texts(css(".worries li")).map(entry => {
     for worry in Worry.all {
       line = entry.strip_prefix("{worry.label} {hint_for(worry)}") else continue
@@ -46,7 +46,7 @@ fn listed(tab: BrowserTab) -> List<(Worry, Text)> {
   })
 }
 
-fn open_game(game: Game) -> BrowserTab {
+pub fn open_game(game: Game) -> BrowserTab {
   tab = open_blank_tab()
   tab.store(:local, "childhood", "\{\"game\":{json.encode(game)}}")
   tab.visit("/")
