@@ -153,6 +153,7 @@ fn things_at_hand(past: [Memory], home: Home, age: Age, in_hand: Thing) -> List<
 pub fn raised_in(homes: [Home]) -> Childhood {
   require homes.size <= last_age
   claim result.homes == homes
+  claim never panics except [prose.parse_mention]
 
   var childhood = Childhood()
   for home in homes { childhood.live_a_year(home) }

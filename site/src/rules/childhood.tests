@@ -109,6 +109,34 @@ test "the same arrangements give the childhoods that they always have" {
     == "e601f0b5f0d4f438260981dc2c0329b3fb06bd560e7b3d0deffb25f3edcb70e8"
 }
 
+// The rulebook and the model read these tables too, so nothing else would notice a slip in a figure
+// that those 200 childhoods don't turn on.
+test "the tables that childhoods are worked out from are as they always were" {
+  var figures = Sha256()
+  for age in 1..=last_age { figures.add("{height_at(age)}\n") }
+  for shelf in Shelf.all {
+    figures.add("{shelf.name} {shelf.room.name} {shelf.height}\n")
+  }
+
+  for thing in Thing.all {
+    interests = Stage.all.map(stage => meaning_of(thing, stage).interest.name).join(" ")
+    figures.add("{thing.name} {Home().shelf_of(thing).name} {interests}\n")
+  }
+
+  for row in Combination.all {
+    outcome = match row.outcome {
+      :kindles(interest) => "kindles {interest.name}"
+      :raises(worry) => "raises {worry.name}"
+      :settles(worry) => "settles {worry.name}"
+    }
+
+    figures.add("{row.name} {row.first.name} {row.second.name} {row.from} {row.until} {outcome}\n")
+  }
+
+  expect codec.hex(figures.digest())
+    == "0cce031cfedc73680a56d9ec551c8ad4a5df8de4f226bee55db004899154d7fb"
+}
+
 fn expect_to_recall(memory: Memory, event: Event, stage: Stage) {
   expect (memory.thing, memory.step, memory.is_discovery, memory.combination)
     == (event.thing, event.step, event.is_discovery, event.combination)

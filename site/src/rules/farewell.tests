@@ -1,3 +1,5 @@
+import ./childhood { moves_from, raised_by }
+import ./model { Model }
 import ./mind { memory_of }
 import ./vocabulary { named_in }
 
@@ -29,6 +31,40 @@ test "no calling or postscript names a thing, since it might not have been found
   }
 
   for worry in Worry.all { expect named_in(what_lingers(worry)).is_empty() }
+}
+
+test "a drawn childhood's note has all its worries, its two best interests and its dearest thing" (
+  seed: u16,
+) {
+  childhood = raised_by(moves_from(seed))
+  var model = Model {}, appearances = Map<Thing, Int>()
+  for home in childhood.homes {
+    for event in model.live(home) {
+      pair = if event.combination is some(made) {
+        [made.first, made.second]
+      } else {
+        [event.thing, event.thing]
+      }
+
+      for thing in Set.of(pair) { appearances.get_or_insert(thing, 0) += 1 }
+    }
+  }
+
+  note = postscript(childhood.memories)
+  expect Worry.all.filter(worry => lingers_in(note, worry)) == model.worries()
+
+  // Of two interests that are as strong as each other, the higher in the notebook wins.
+  top_two = Interest.all.filter(interest => {
+    points = model.points[Int(interest)]
+    Interest.all.count(rival => (model.points[Int(rival)], -Int(rival)) > (points, -Int(interest)))
+      < 2
+  })
+
+  expect calling(childhood.memories) == calling_for(top_two[0], top_two[1])
+
+  most = appearances.values().max()
+  expect keepsake(childhood.memories)
+    == model.found.keys().first_where(thing => appearances.get(thing) == most)
 }
 
 pub fn lingers_in(note: Str, worry: Worry) -> Bool { note.contains(what_lingers(worry)) }

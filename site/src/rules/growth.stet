@@ -26,10 +26,19 @@ const heights = [
 pub fn height_at(age: Age) -> Int { heights[age - 1] }
 
 // How high the fingertips go, with both feet on the floor.
-pub fn stretch_at(age: Age) -> Int { height_at(age) * 6 / 5 }
+pub fn stretch_at(age: Age) -> Int {
+  // That's 1.2 times the height, rounded down.
+  claim 10 * result <= 12 * height_at(age) < 10 * (result + 1)
+
+  height_at(age) * 6 / 5
+}
 
 // The age at which this height can first be reached from the floor, if it ever can.
 pub fn age_to_reach(height: Int) -> Age? {
+  claim every age: Age {
+    (stretch_at(age) >= height) == (result is some(first) and first <= age)
+  }
+
   for age in 1..=last_age {
     if stretch_at(age) >= height { return age }
   }

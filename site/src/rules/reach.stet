@@ -11,6 +11,15 @@ fn lift_from(furniture: Furniture, home: Home, age: Age, room: Room) -> Int {
 
 // The highest that the child can get in a room. Furniture can't be stacked.
 pub fn reach_in(home: Home, age: Age, room: Room) -> Int {
+  claim result - stretch_at(age)
+    == if age >= 7 and home.room_of(:ladder) == room {
+      60
+    } else if age >= 2 and home.room_of(:stool) == room {
+      30
+    } else {
+      0
+    }
+
   stretch_at(age) + max(lift_from(:stool, home, age, room), lift_from(:ladder, home, age, room))
 }
 
