@@ -67,11 +67,11 @@ fn favorite(things: [Thing], past: [Memory], home: Home, age: Age) -> Thing? {
       and every other in things { other == best or wins_over(past, home, age, best, other) }
   }
 
+  // No two shelves are level, so the higher one settles every tie.
   proof no_two_things_are_level(home)
   things.max_by(thing => (appeal(past, home, age, thing), home.shelf_of(thing).height))
 }
 
-// So the higher shelf settles every tie.
 proof fn no_two_things_are_level(home: Home) {
   claim every a: Thing {
     every b: Thing { a == b or home.shelf_of(a).height != home.shelf_of(b).height }

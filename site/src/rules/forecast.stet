@@ -1,14 +1,12 @@
 // What the parent is told about a worry, for the year that's being arranged.
-import ./childhood {
-  Childhood, a_thing_lifts_the_first_worry_that_it_can, a_year_on, one_more_year, raised_in,
-}
+import ./childhood { Childhood, a_year_on, one_more_year, raised_in }
 import ./combinations { cure_for }
 import ./game { Game }
 import ./growth { Age, last_age }
 import ./house { Home }
 import ./memory { Memory }
 import ./mind { is_afraid_of, is_settled, open_worries }
-import ./rulebook { came_to, is_a_fear, is_feared, is_worried, remedy_for }
+import ./rulebook { is_a_fear, is_feared, is_worried, remedy_for }
 import ./worries { Worry }
 
 pub type Forecast = will_lift | not_before(Int) | another_first
@@ -88,12 +86,4 @@ pub proof fn waiting_costs_nothing(
   require forecast_for(childhood.memories, coming, childhood.homes.size + 1, worry)
     is some(:not_before(_))
   claim if a_year_on(childhood, other_home) returns older { is_worried(older.memories, worry) }
-
-  if a_year_on(childhood, other_home) returns older {
-    prove every at in 0..older.memories.size {
-      not came_to(older.memories[at], :settles(worry))
-    } by {
-      a_thing_lifts_the_first_worry_that_it_can(older, at, worry)
-    }
-  }
 }

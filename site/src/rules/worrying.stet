@@ -17,7 +17,6 @@ pub proof fn a_thing_lifts_the_first_worry_that_it_can(
       Int(higher) >= Int(worry) or not can_lift(past, memory.age, memory.thing, at_hand, higher)
     })
 
-  prove is_the_combination(past, memory.age, memory.thing, at_hand, memory.combination)
   the_first_cure_wins(past, memory, at_hand, worry)
 }
 
@@ -31,11 +30,8 @@ pub proof fn only_finds_combine(childhood: Childhood, at: Int, thing: Thing) {
   (past, memory) = (childhood.memories[..at], childhood.memories[at])
   at_hand = found_and_in_reach(past, childhood.homes[memory.age - 1], memory.age, memory.thing)
   some(made) = memory.combination else return
-  prove can_make(past, memory.age, memory.thing, at_hand, made)
   both_are_at_hand(past, memory, at_hand, made)
-  prove at_hand.has(thing)
   prove thing == memory.thing or is_found(past, thing)
-  prove childhood.memories[..=at] == past + [memory]
 }
 
 // A riddle that has been solved stays solved: no worry begins twice, or after it has lifted.
@@ -45,17 +41,12 @@ pub proof fn a_worry_never_comes_back(childhood: Childhood, at: Int, worry: Worr
     and not is_worried(childhood.memories[..at], worry)
 
   (past, memory) = (childhood.memories[..at], childhood.memories[at])
-  at_hand = found_and_in_reach(past, childhood.homes[memory.age - 1], memory.age, memory.thing)
   some(made) = memory.combination else return
-  prove can_make(past, memory.age, memory.thing, at_hand, made)
-  prove every earlier in past { earlier.combination != made }
+
+  // A worry has one cause, which happens once, and it can't lift before it has begun.
   prove every row: Combination { row == made or row.outcome != :raises(worry) }
   prove every earlier in past { not came_to(earlier, :raises(worry)) }
-  prove every i in 0..at { not came_to(childhood.memories[i], :settles(worry)) } by {
-    a_thing_lifts_the_first_worry_that_it_can(childhood, i, worry)
-  }
-
-  prove childhood.memories[..=at] == past + [memory]
+  prove every i in 0..at { not came_to(childhood.memories[i], :settles(worry)) }
 }
 
 // Fears can hold each other up, but never in a ring. If there are any, the child is willing to
@@ -78,8 +69,6 @@ proof fn the_first_cure_wins(past: [Memory], memory: Memory, at_hand: [Thing], w
       Int(higher) >= Int(worry) or not can_lift(past, memory.age, memory.thing, at_hand, higher)
     })
 
-  prove every other: Worry { Int(Combination.all[Int(other)]) == Int(other) }
-  prove every other: Worry { Combination.all[Int(other)].outcome == :settles(other) }
   prove every other: Worry {
     can_lift(past, memory.age, memory.thing, at_hand, other)
       == can_make(past, memory.age, memory.thing, at_hand, Combination.all[Int(other)])
@@ -87,7 +76,6 @@ proof fn the_first_cure_wins(past: [Memory], memory: Memory, at_hand: [Thing], w
 
   if memory.combination is some(made) {
     prove (made.outcome == :settles(worry)) == (Int(made) == Int(worry))
-    if Int(made) < Int(worry) { prove made == Combination.all[Int(Worry.all[Int(made)])] }
   }
 }
 
