@@ -35,9 +35,9 @@ The brief leaves these open, so they're this page's choices.
   found, plus 5 if it's on the bed. A tie goes to the higher shelf. Nothing is random.
 - Two things combine when the child picks up one of them, both have been found and are within
   reach, neither is feared, and the child's age is in that combination's range. Each combination
-  happens once, and a thing makes one at a time: the first that it can in the table in
-  site/src/rules/combinations.stet, unless it lifts a worry. June comes only in a year after "Why
-  didn't you write back?" has lifted.
+  happens once. A thing that lifts a worry, as described below, makes no other, and otherwise it
+  makes the first that it can in the table in site/src/rules/combinations.stet. June comes only in a
+  later year than the one in which "Why didn't you write back?" lifts.
 - A fear keeps the child from its two things until another combination settles it.
 - A story brings in a second thing only if that has been found, is within reach and isn't feared.
 
@@ -67,30 +67,63 @@ After the last year there's no list, and the worries that are left are in the ch
 
 ## The rules, and how they're checked
 
-These are proved for every way of arranging the house. Most are claims on the type `Childhood`, in
-site/src/rules/childhood.stet.
+### Proved
+
+These hold for every way of arranging the house. Most are claims on the type `Childhood`, in
+site/src/rules/childhood.stet. They're worded by rulebook.stet, which has the rules above with their
+own numbers, and calls none of the code that it judges.
 
 - **The child finds a thing only if height and furniture allow it.** In every memory, the thing is
   where you put it that year, and the child gets to it from the floor, or from furniture that's in
   that room and that they're old enough to climb. So no toddler gets at anything 150 cm up, and in a
   room with nothing to climb, nobody gets at anything 40 cm over their head.
 - **The child chooses by current interests.** Each memory is of the most appealing thing among those
-  that are within reach, not feared, and not yet investigated at this stage. A year is empty only if
-  there's no such thing. Adding up the interests and deciding what's feared are only tested.
+  that are within reach, not feared, and not yet investigated at this stage, and a tie goes to the
+  higher shelf. That includes adding up the interests and the appeal, and deciding what's feared.
+- **A year has one thing, or two from 4 to 12.** It has fewer only if nothing is left to pick up.
 - **Each first discovery happens once, at a recorded age.** A thing's first memory is its discovery,
-  no other is, and its recorded age is that memory's. A new year never changes an earlier memory.
+  no other is, and its recorded age is that memory's. A thing that wasn't found has no age.
 - **A memory never mentions something that hadn't been found.** This is proved of the mentions that
-  are marked in the prose, as in `[fiddle]`. That every mention is marked is only tested, by
-  searching all the prose for a list of words that would give each thing away.
-- **An open worry is gone after a year if, and only if, the forecast was that it would lift.** This
-  is proved of the forecast, in site/src/rules/forecast.stet. That the notebook shows the forecast
-  for the house as it stands is only tested, and so are its other two lines.
-- The thing that the child takes from home is one that they found. No two things share a shelf, and
-  the house never differs from the year before's in more than three things.
+  are marked in the prose, as in `[fiddle]`, of a combination's two things, and of the list of other
+  things that a picture may show.
+- **Things combine, and worries lift, just when the rules above say.** A thing lifts the highest
+  worry that it can. A worry that has lifted never comes back. Fears never lock each other in: while
+  there are any, one of their riddles points to a thing that isn't feared.
+- **A year goes as it was foreseen.** Letting it go by changes no earlier memory, and adds just the
+  ones that were worked out for the sparkles. An open worry is gone afterward if, and only if, the
+  forecast was that it would lift. This is proved of the calls that the page makes, in
+  forecast.stet, though the page works the whole childhood out afresh each year.
+- **The forecast's other two lines are given as described.** If it's "Not before 10.", no other
+  arrangement would have lifted the worry that year.
+- **No year moves more than three things,** counting furniture, and no two things share a shelf.
+  Until the game is over, a move within that limit is accepted. It shifts nothing else, except the
+  thing that it swaps with.
+- The thing that the child takes from home is one that they found.
 
-Everything that's drawn or clicked is only tested: the lines of reach, the marks, the notebook's
-figures, dragging, saving, two tabs at once, and that a scene's picture leaves out what hadn't been
-found. So are when a combination happens and what the note says.
+### Checked as the page runs
+
+A save is tested as it's loaded. If it has two things on a shelf, more than eighteen years, or any
+year that moved more than three things, the page starts a new game. At the next save, the old text
+is set aside in the browser's storage, under `childhood.unread`.
+
+### Where the proofs stop
+
+- **The tables are taken as given:** the child's heights, the shelves, the interest that each thing
+  feeds, and each combination's things, ages and order. The rulebook has its own copy only of what
+  each fear is of and what lifts each worry. A test compares the tables with a record of them.
+- **The prose is only tested.** That every mention is marked is checked by searching all of it for a
+  list of words that would give each thing away. That a story is told at all, and when it brings in
+  a second thing, are tested too. Working out a childhood is proved not to panic, unless a mark
+  names a thing that doesn't exist, and a test reads every mark.
+- **Everything that's drawn or clicked is only tested:** that the page passes the rules the right
+  values and shows their answers, the lines of reach, the marks, the notebook and its order, the
+  pictures, dragging, saving, and two tabs at once. So is the rest of what the note says.
+
+### The model and the record
+
+site/src/rules/model.tests is a second, plain child, written from this README. Drawn childhoods are
+compared with it year by year, and so are 200 fixed ones that between them make every combination.
+It also checks the note, and what the notebook, the sparkles and the scenes show in 36 games.
 
 Only your arrangements are saved, and the childhood is worked out from them. So a later version that
 changes how the child behaves would retell a saved childhood differently. A test compares 200
@@ -100,7 +133,7 @@ childhoods with a record of them, so that this would be noticed.
 
 | In site/src | |
 |-|-|
-| rules/ | The rules and the child's prose, with no vars or views |
+| rules/ | The rules, their proofs and the child's prose, with no vars or views |
 | art/ | The drawings, in centimeters |
 | views/ | The house, the doorframe, the scenes and the rest of the page |
 | play.stet | The state, and saving it |

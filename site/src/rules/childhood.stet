@@ -10,9 +10,9 @@ import ./mind { combine, is_afraid_of }
 import ./prose { Piece, tell }
 import ./reach { can_reach, step_for }
 import ./rulebook {
-  came_to, has_nothing_to_pick_up, things_a_year, can_make, can_lift, is_a_fear, is_feared,
-  is_worried, may_pick_up, remedy_for, found_and_in_reach, gets_to, is_found, is_the_choice,
-  is_the_combination,
+  came_to, can_lift, can_make, found_and_in_reach, gets_to, has_nothing_to_pick_up, is_a_fear,
+  is_feared, is_found, is_the_choice, is_the_combination, is_worried, may_pick_up, remedy_for,
+  things_a_year,
 }
 import ./sequels { sequel_of }
 import ./things { Thing }
@@ -59,6 +59,7 @@ pub type Childhood { pub readonly homes: List<Home>, pub readonly memories: List
   claim every i, memory in @memories {
     combines_by_the_rules(@memories[..i], @homes[memory.age - 1], memory)
   }
+  // Each year has one thing, or two from 4 to 12, if there were that many to pick up.
   claim every age in 1..=@homes.size { is_a_full_year(@memories, @homes[age - 1], age) }
   // Memories are in order of age.
   claim every i, later in @memories {
