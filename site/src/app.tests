@@ -28,6 +28,20 @@ test "an open scene closes when another tab starts again" {
   expect one.count(css(".scene")) == 0 and one.is_visible("Wren at 1")
 }
 
+test "agreeing to paint over one childhood doesn't erase the one that has replaced it" {
+  (one, other) = (open_tab("/"), open_tab("/"))
+  one.type("Your child's name", "Ada")
+  pass_years(one, 1)
+  one.click("Start another childhood")
+  other.click("Start another childhood")
+  other.click("Paint over it")
+  other.type("Your child's name", "Bo")
+  pass_years(other, 2)
+  expect one.has_text(css(".confirm"), "Ada's childhood will be gone for good.")
+  one.click("Paint over it")
+  expect one.is_visible("Bo at 3") and other.is_visible("Bo at 3")
+}
+
 test "a damaged save gives a new game" {
   tab = open_blank_tab()
   tab.store(:local, "childhood", `{"game":{"years":7}}`)
