@@ -42,6 +42,45 @@ test "agreeing to paint over one childhood doesn't erase the one that has replac
   expect one.is_visible("Bo at 3") and other.is_visible("Bo at 3")
 }
 
+type Deed = name | look | move | put_back | pass_a_year | paint_over
+
+fn carry_out(tab: BrowserTab, deed: Deed) {
+  match deed {
+    :name => tab.paste("Your child's name", "Ada")
+    :look => tab.click("Dark curls")
+    :move => shelve(tab, "Clock", "armchair")
+    :put_back => tab.click("Put everything back")
+    :pass_a_year => tab.click("Let the year go by")
+    :paint_over => {
+      tab.click("Start another childhood")
+      tab.click("Paint over it")
+    }
+  }
+}
+
+// A tab that the browser has frozen doesn't hear what the others save.
+test "a tab changes the save only if it's showing it, and otherwise catches up" {
+  deed = each(Deed.all)
+  tab = open_tab("/")
+  if deed == :paint_over { pass_years(tab, 1) }
+  shelve(tab, "Fiddle", "bed")
+  shown = tab.stored(:local, "childhood") else panic("a move is saved")
+  (saved, heading) = each([
+    (shown, ""),
+    (shown.replace(`"name":""`, `"name":"Bo"`), "Bo at"),
+    ("\{\"game\":{save_of([[:carry(:stool, :study)], [], [], []])}}", "Wren at 5"),
+  ])
+
+  tab.store(:local, "childhood", saved, is_heard: false)
+  carry_out(tab, deed)
+  is_behind = saved != shown
+  expect (tab.stored(:local, "childhood") == saved) == is_behind
+  expect tab.count(css(".toast"), showing: "another tab") == Int(is_behind)
+  if is_behind {
+    expect tab.has_text(css(".year h2"), heading) and tab.count(css(".scene")) == 0
+  }
+}
+
 test "a damaged save gives a new game" {
   tab = open_blank_tab()
   tab.store(:local, "childhood", `{"game":{"years":7}}`)
