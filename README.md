@@ -21,6 +21,8 @@ been tried only in Chromium.
 - The things that sparkle are the ones that the child will go for. When you're ready, let the year
   go by.
 - A mark on the doorframe opens its year at any time. The game is saved in the browser.
+- Tabs share one game. If another tab has changed it since you looked, or since you were asked about
+  starting again, the page does nothing, says so, and shows the game as it now is.
 
 ## How the child behaves
 

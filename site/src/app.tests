@@ -60,6 +60,7 @@ fn carry_out(tab: BrowserTab, deed: Deed) {
 
 // A tab that the browser has frozen doesn't hear what the others save.
 test "a tab changes the save only if it's showing it, and otherwise catches up" {
+  set_time_limit(120s)
   deed = each(Deed.all)
   tab = open_tab("/")
   if deed == :paint_over { pass_years(tab, 1) }

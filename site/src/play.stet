@@ -37,9 +37,25 @@ pub var held: Movable? = none
 // The year whose memories are open.
 pub var scene: Age? = none
 
-pub fn set_name(text: Str) { @store.change(saved => saved.name = text) }
+// Every change to the save goes through here. The parent decided on it while looking at `seen`, so
+// it's refused if another tab has saved something else since then.
+fn change(seen: Saved, make_change: pure fn(edit Saved)) -> ignorable Bool {
+  is_made = @store.change(saved => {
+    if saved != seen { return false }
+    make_change(edit saved)
+    true
+  })
 
-pub fn set_look(chosen: Look) { @store.change(saved => saved.look = chosen) }
+  if not is_made {
+    toasts.show("The game has changed in another tab, so nothing was done.")
+  }
+
+  is_made
+}
+
+pub fn set_name(text: Str) { change(@store.value, saved => saved.name = text) }
+
+pub fn set_look(chosen: Look) { change(@store.value, saved => saved.look = chosen) }
 
 pub fn pick_up(movable: Movable) { @held = movable }
 
@@ -47,20 +63,21 @@ pub fn put_down() { @held = none }
 
 pub fn rearrange(move: Move) {
   put_down()
-  if not @store.change(saved => saved.game.rearrange(move)) {
+  if @current.allows(move) {
+    change(@store.value, saved => { _ = saved.game.rearrange(move) })
+  } else {
     toasts.show("You can move only three things a year. Put one back to move another.")
   }
 }
 
 pub fn put_everything_back() {
   put_down()
-  @store.change(saved => saved.game.put_everything_back())
+  change(@store.value, saved => saved.game.put_everything_back())
 }
 
 pub fn pass_a_year() {
   put_down()
-  @store.change(saved => saved.game.pass_a_year())
-  open_scene(@years.size)
+  if change(@store.value, saved => saved.game.pass_a_year()) { open_scene(@years.size) }
 }
 
 pub fn open_scene(year: Int) {
@@ -78,6 +95,7 @@ fn let_go() {
 pub action start_again() {
   skip if running
 
+  asked_about = @store.value
   is_sure = await dialog.confirm(
     "Paint over the doorframe?",
     detail: "{@name}'s childhood will be gone for good.",
@@ -87,5 +105,5 @@ pub action start_again() {
   )
   if not is_sure { return }
   let_go()
-  @store.set(Saved {})
+  change(asked_about, saved => saved = Saved {})
 }
