@@ -67,6 +67,17 @@ test "picking up one thing after another describes each, and moves nothing" {
   expect moves_left(tab) == "3 moves left"
 }
 
+test "a thing isn't too frightening to touch in the year that it's about to be picked up" {
+  tab = open_tab("/")
+  shelve(tab, "Seed packets", "bed")
+  pass_years(tab, 5)
+
+  // The atlas lifts the fear of the sea, in time for the seashell.
+  expect tab.texts(css("#eyeing")) == ["Atlas, seashell"]
+  tab.click("Seashell")
+  expect tab.texts(css("#prospect")) == ["Found at 3. At this age, it's about music."]
+}
+
 test "a second click, Escape or the end of the year puts a thing down" {
   tab = open_tab("/")
   tab.click("Fiddle")
