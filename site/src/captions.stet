@@ -12,17 +12,17 @@ import ./rules/things { Thing }
 pub fn capitalized(label: Str) -> Text { label[..1].upper_ascii() + label[1..] }
 
 // Whether the child has found a thing, and what stands between them this year.
-pub fn thing_status(past: [Memory], home: Home, age: Age, thing: Thing) -> Text {
+pub fn thing_status(past: [Memory], coming: [Memory], home: Home, age: Age, thing: Thing) -> Text {
   history = if found_at(past, thing) is some(first) {
     "Found at {first}."
   } else {
     "Not found yet."
   }
 
-  "{history} {prospect(past, home, age, thing)}"
+  "{history} {prospect(past, coming, home, age, thing)}"
 }
 
-fn prospect(past: [Memory], home: Home, age: Age, thing: Thing) -> Text {
+fn prospect(past: [Memory], coming: [Memory], home: Home, age: Age, thing: Thing) -> Text {
   shelf = home.shelf_of(thing)
   gap = gap_to(home, age, thing)
   if gap > 0 {
@@ -31,7 +31,9 @@ fn prospect(past: [Memory], home: Home, age: Age, thing: Thing) -> Text {
     return "Out of reach by {gap} cm. Tall enough at {until}."
   }
 
-  if is_afraid_of(past, thing) { return "Too frightening to touch." }
+  // The year's first thing may lift a fear in time for its second.
+  is_coming = coming.any(memory => memory.thing == thing)
+  if is_afraid_of(past, thing) and not is_coming { return "Too frightening to touch." }
   if is_done_with(past, age, thing) { return fresh_again(age) }
   "At this age, it's about {meaning_of(thing, stage_at(age)).interest.label.lower_ascii()}."
 }

@@ -7,7 +7,7 @@ test "what's said of each thing is borne out by what the child then does" (years
     home = whole.homes[age - 1]
     past = whole.memories.filter(memory => memory.age < age)
     for thing in Thing.all {
-      status = thing_status(past, home, age, thing)
+      status = thing_status(past, whole.memories_at(age), home, age, thing)
       next = whole.memories[past.size..].first_where(memory => memory.thing == thing)
       if next is some(memory) and memory.age == age {
         expect status.ends_with("it's about {memory.interest().label.lower_ascii()}.")

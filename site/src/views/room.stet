@@ -82,7 +82,7 @@ view Buttons(room: Room) {
         movable={:thing(thing)}
         area={area_above(shelf)}
         place="on the {shelf.label}"
-        status={thing_status(play.past.memories, play.home, play.age, thing)}
+        status={thing_status(play.past.memories, play.coming, play.home, play.age, thing)}
       />
     } else if play.held is some(:thing(thing)) {
       <Vacancy

@@ -59,7 +59,9 @@ view Hand() {
     none => <p>{advice_at(play.age)}</p>
     some(:thing(thing)) => {
       <p><strong>"{capitalized(thing.label)}. "</strong><em>{thing.note}</em></p>
-      <p id="prospect">{thing_status(play.past.memories, play.home, play.age, thing)}</p>
+      <p id="prospect">
+        {thing_status(play.past.memories, play.coming, play.home, play.age, thing)}
+      </p>
     }
     some(:furniture(furniture)) => {
       <p><strong>"{capitalized(furniture.label)}."</strong></p>
