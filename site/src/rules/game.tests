@@ -35,6 +35,20 @@ test "a saved game reads back, unless it has two things on one shelf" {
   expect json.try_decode<Game>(saved.replace("wardrobe", "mantel")) is none
 }
 
+// A finished game, in which each of these moves was made at its age, and no others.
+pub fn game_after(moves: [(Int, Move)]) -> Game {
+  var game = Game()
+  while not game.is_over() {
+    for (age, move) in moves {
+      if age == game.age() { expect game.rearrange(move) }
+    }
+
+    game.pass_a_year()
+  }
+
+  game
+}
+
 // A save as it might be written by hand. Each year's moves are made, however many there are.
 pub fn save_of(years: [List<Move>]) -> Text {
   var home = Home(), homes = List<Home>()

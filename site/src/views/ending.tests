@@ -1,5 +1,7 @@
 import test_tabs { css, open_tab }
+import ../rules/game { game_after }
 import ./house { pass_years }
+import ./notebook { open_game }
 
 with test_tabs
 
@@ -32,6 +34,17 @@ test "eighteen years end with a note, and eighteen marks that each open a scene"
   tab.click("Picture at 14")
   expect tab.texts(css(".circumstances"))
     == ["A first discovery, on the top of the dresser, by climbing the stool"]
+}
+
+test "a child who still fears the sea leaves the radio, though it's in the most memories" {
+  tab = open_game(game_after([
+    (1, :shelve(:radio, :bed)), (1, :shelve(:shell, :over_desk)), (4, :carry(:ladder, :study)),
+    (8, :shelve(:matches, :toy_chest)),
+  ]))
+  expect tab.has_text(css("#postscript"), "I've packed my boots, in case of the sea.")
+
+  // The radio is in five. Of the three things that are in four, the seeds were found first.
+  expect tab.has_text(css("#keepsake"), "I've taken the seed packets.")
 }
 
 test "starting again asks first" {
