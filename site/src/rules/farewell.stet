@@ -2,6 +2,7 @@
 import ./meaning { Interest }
 import ./memory { Memory }
 import ./mind { open_worries, strength }
+import ./rulebook { is_feared, is_found }
 import ./things { Thing }
 import ./worries { Worry }
 
@@ -38,10 +39,7 @@ fn fondness(past: [Memory], thing: Thing) -> Int {
 // The thing that's in the most memories, which the child takes along. A tie goes to the older
 // friend.
 pub fn keepsake(past: [Memory]) -> Thing? {
-  claim if result is some(thing) {
-    any memory in past { memory.thing == thing }
-  }
-
+  claim if result is some(thing) { is_found(past, thing) and not is_feared(past, thing) }
   claim (result is none) == past.is_empty()
 
   past.max_by(memory => fondness(past, memory.thing))?.thing
