@@ -1,7 +1,9 @@
 // The note that the child leaves on the kitchen table, at eighteen.
+import ./childhood { Childhood, something_found_is_not_feared }
+import ./growth { last_age }
 import ./meaning { Interest }
 import ./memory { Memory }
-import ./mind { open_worries, strength }
+import ./mind { is_afraid_of, open_worries, strength }
 import ./rulebook { is_feared, is_found }
 import ./things { Thing }
 import ./worries { Worry }
@@ -36,13 +38,23 @@ fn fondness(past: [Memory], thing: Thing) -> Int {
   past.count(memory => memory.thing == thing or memory.combination?.involves(thing) == true)
 }
 
-// The thing that's in the most memories, which the child takes along. A tie goes to the older
-// friend.
+// The child takes along the thing that's in the most memories, of those that they don't fear. A tie
+// goes to the older friend.
 pub fn keepsake(past: [Memory]) -> Thing? {
   claim if result is some(thing) { is_found(past, thing) and not is_feared(past, thing) }
-  claim (result is none) == past.is_empty()
+  claim (result is none) == every memory in past { is_feared(past, memory.thing) }
 
-  past.max_by(memory => fondness(past, memory.thing))?.thing
+  past
+    .filter(memory => not is_afraid_of(past, memory.thing))
+    .max_by(memory => fondness(past, memory.thing))?.thing
+}
+
+// However many fears are left, there's something to take.
+pub proof fn nobody_leaves_empty_handed(childhood: Childhood) {
+  require childhood.homes.size == last_age
+  claim keepsake(childhood.memories) is not none
+
+  something_found_is_not_feared(childhood)
 }
 
 // The worries that were never settled leave home too.

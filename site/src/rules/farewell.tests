@@ -62,9 +62,10 @@ test "a drawn childhood's note has all its worries, its two best interests and i
 
   expect calling(childhood.memories) == calling_for(top_two[0], top_two[1])
 
-  most = appearances.values().max()
+  welcome = model.found.keys().filter(thing => not model.fears(thing))
+  most = welcome.map(thing => appearances[thing]).max()
   expect keepsake(childhood.memories)
-    == model.found.keys().first_where(thing => appearances.get(thing) == most)
+    == welcome.first_where(thing => appearances.get(thing) == most)
 }
 
 pub fn lingers_in(note: Str, worry: Worry) -> Bool { note.contains(what_lingers(worry)) }

@@ -61,6 +61,48 @@ pub proof fn fears_never_lock_each_other_in(past: [Memory], fear: Worry) {
   }
 }
 
+// A grown child has found something that they don't fear.
+pub proof fn something_found_is_not_feared(childhood: Childhood) {
+  require childhood.homes.size == last_age
+  claim any memory in childhood.memories { not is_feared(childhood.memories, memory.thing) }
+
+  (memories, home) = (childhood.memories, childhood.homes[last_age - 1])
+  prove is_a_full_year(memories, home, last_age)
+  if memories.last() is some(last) and last.age == last_age {
+    // The last thing wasn't feared as it was picked up, and no fear begins that late.
+    past = memories[..memories.size - 1]
+    prove may_pick_up(past, home, last_age, last.thing)
+    prove combines_by_the_rules(past, home, last)
+    no_fear_begins_late(past, home, last)
+    prove memories == past + [last]
+    prove not is_feared(memories, last.thing)
+  } else {
+    // Nobody fears these three, and only two shelves are too high, so one of them was used up.
+    prove every memory in memories { memory.age < last_age }
+    prove memories.filter(memory => memory.age <= last_age) == memories
+    prove has_nothing_to_pick_up(memories, home, last_age)
+    something_harmless_is_used_up(memories, home)
+  }
+}
+
+proof fn no_fear_begins_late(past: [Memory], home: Home, last: Memory) {
+  require combines_by_the_rules(past, home, last) and last.age == last_age
+  claim every fear: Worry { not (is_a_fear(fear) and came_to(last, :raises(fear))) }
+}
+
+proof fn something_harmless_is_used_up(past: [Memory], home: Home) {
+  require has_nothing_to_pick_up(past, home, last_age)
+  claim is_found(past, :fiddle) or is_found(past, :seeds) or is_found(past, :letters)
+
+  prove every shelf: Shelf {
+    shelf is :bookcase_top | :dresser_top or is_in_reach(home, last_age, shelf)
+  }
+
+  prove not may_pick_up(past, home, last_age, :fiddle)
+  prove not may_pick_up(past, home, last_age, :seeds)
+  prove not may_pick_up(past, home, last_age, :letters)
+}
+
 // The table begins with the cures, in the notebook's order.
 proof fn the_first_cure_wins(past: [Memory], memory: Memory, at_hand: [Thing], worry: Worry) {
   require is_the_combination(past, memory.age, memory.thing, at_hand, memory.combination)
