@@ -1,5 +1,7 @@
 import test_tabs { css, open_tab }
+import ../rules/game { game_after }
 import ./house { pass_years, shelve }
+import ./notebook { open_game }
 
 with test_tabs
 
@@ -53,6 +55,16 @@ test "a year with nothing in reach still has a scene" {
   expect tab.texts(css("#eyeing")) == ["Nothing that's in reach"]
   tab.click("Let the year go by")
   expect tab.is_visible("A quiet year") and tab.is_disabled("Younger")
+}
+
+test "a quiet year in which everything was within reach doesn't remember things as too high" {
+  tab = open_game(game_after([
+    (3, :shelve(:matches, :over_desk)), (5, :carry(:ladder, :study)), (6, :shelve(:letters, :bed)),
+    (11, :shelve(:fiddle, :over_bed)),
+  ]))
+  tab.click("Age 12")
+  expect tab.is_visible("A quiet year")
+  expect tab.texts(css(".passage"))[0].starts_with("There was nothing in the house that I wanted.")
 }
 
 test "a double click passes one year, and doesn't dismiss its scene" {
