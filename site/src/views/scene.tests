@@ -1,5 +1,7 @@
 import test_tabs { css, open_tab }
-import ../rules/game { game_after }
+import ../rules/childhood { moves_from, raised_in }
+import ../rules/game { Game, game_after }
+import ../rules/things { Thing }
 import ./house { pass_years, shelve }
 import ./notebook { open_game }
 
@@ -65,6 +67,36 @@ test "a quiet year in which everything was within reach doesn't remember things 
   tab.click("Age 12")
   expect tab.is_visible("A quiet year")
   expect tab.texts(css(".passage"))[0].starts_with("There was nothing in the house that I wanted.")
+}
+
+test "a quiet year blames the shelves just if bringing something down would have helped" {
+  set_time_limit(120s)
+  var answers = Set<Bool>()
+  for seed in 0..1000 {
+    var game = Game()
+    for moves in moves_from(seed) {
+      for move in moves { _ = game.rearrange(move) }
+      game.pass_a_year()
+    }
+
+    whole = raised_in(game.years)
+    for i, home in game.years {
+      if not whole.memories_at(i + 1).is_empty() { continue }
+      would_have_helped = Thing.all.any(thing => {
+        var lower = copy home
+        lower.apply(:shelve(thing, :bed))
+        not raised_in(game.years[..i]).next_year(lower).is_empty()
+      })
+
+      tab = open_game(game)
+      tab.click("Age {i + 1}")
+      expect tab.has_text(css(".passage"), "somewhere above me") == would_have_helped
+      tab.close()
+      answers.add(would_have_helped)
+    }
+  }
+
+  expect answers.size == 2
 }
 
 test "a double click passes one year, and doesn't dismiss its scene" {
