@@ -34,12 +34,15 @@ pub fn is_done_with(past: [Memory], age: Age, thing: Thing) -> Bool {
   past.any(memory => memory.thing == thing and stage_at(memory.age) == stage_at(age))
 }
 
+// Whether the child would pick a thing up, if they could get to it.
+pub fn wants(past: [Memory], age: Age, thing: Thing) -> Bool {
+  not is_done_with(past, age, thing) and not is_afraid_of(past, thing)
+}
+
 fn is_open(past: [Memory], home: Home, age: Age, thing: Thing) -> Bool {
   claim result == may_pick_up(past, home, age, thing)
 
-  can_reach(home, age, home.shelf_of(thing))
-    and not is_done_with(past, age, thing)
-    and not is_afraid_of(past, thing)
+  can_reach(home, age, home.shelf_of(thing)) and wants(past, age, thing)
 }
 
 pub fn choose(past: [Memory], home: Home, age: Age) -> Thing? {

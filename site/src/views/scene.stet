@@ -6,9 +6,11 @@ import ../art/snapshot { QuietSnapshot, Snapshot }
 import ../captions { capitalized }
 import ../play
 import ../rules/combinations { Combination, Outcome }
+import ../rules/curiosity { wants }
 import ../rules/growth { Age, height_at }
 import ../rules/memory { Memory, found_at, found_before }
 import ../rules/prose { Piece }
+import ../rules/things { Thing }
 
 pub view Scene(age: Age) {
   live memories = play.past.memories_at(age)
@@ -108,12 +110,19 @@ view Prose(passage: [Piece]) {
 }
 
 view QuietYear(age: Age) {
+  live earlier = play.past.memories.filter(memory => memory.age < age)
+
   <article>
     <figure><QuietSnapshot age={age} look={play.look}/></figure>
     <div class="words">
       <h3>"A quiet year"</h3>
       <p class="passage">
-        "Everything I wanted was somewhere above me. I watched the dust go round in the sun, and concentrated on growing."
+        if Thing.all.any(thing => wants(@earlier, age, thing)) {
+          "Everything I wanted was somewhere above me. "
+        } else {
+          "There was nothing in the house that I wanted. "
+        }
+        "I watched the dust go round in the sun, and concentrated on growing."
       </p>
     </div>
   </article>
