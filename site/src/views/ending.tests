@@ -1,4 +1,4 @@
-import test_tabs { css, open_tab }
+import test_tabs { css, open_tab, role, wait }
 import ../rules/game { game_after }
 import ./house { pass_years }
 import ./notebook { open_game }
@@ -45,6 +45,14 @@ test "a child who still fears the sea leaves the radio, though it's in the most 
 
   // The radio is in five. Of the three things that are in four, the seeds were found first.
   expect tab.has_text(css("#keepsake"), "I've taken the seed packets.")
+}
+
+test "the keyboard can find out which thing was never found" {
+  tab = open_game(game_after([]))
+  expect tab.is_focused(css("#farewell-title"))
+  for _ in 0..3 { tab.press("tab") }
+  wait(1s)
+  expect tab.texts(role(:tooltip)) == ["Old letters: not found"]
 }
 
 test "starting again asks first" {
