@@ -1,7 +1,7 @@
 import test_tabs { BrowserTab, css, open_blank_tab, open_tab }
 import ./captions { forecast_line }
 import ./rules/childhood { moves_from }
-import ./rules/game { Game, save_of }
+import ./rules/game { Game, game_after, save_of }
 import ./rules/house as plan { Home, Move }
 import ./rules/model { Event, Model }
 import ./rules/things { Thing }
@@ -118,6 +118,19 @@ test "the page and its scenes fit a phone" {
   expect not tab.overflows_horizontally(css("html"))
   tab.click("Let the year go by")
   expect not tab.overflows_horizontally(css(".scene"))
+}
+
+test "whatever has a tooltip can be reached by Tab" {
+  tab = if each(true, false) { open_game(game_after([])) } else { open_tab("/") }
+  if tab.count("Let the year go by") > 0 {
+    pass_years(tab, 1)
+    tab.click("Fiddle")
+  }
+
+  tips = tab.count(css("[data-tip]"))
+  expect tips > 14
+  expect tab.count(css(`button[data-tip]:enabled:not([tabindex]), [data-tip][tabindex="0"]`))
+    == tips
 }
 
 test "clicking at random breaks nothing" {
