@@ -79,7 +79,7 @@ view Discoveries() {
       for thing in Thing.all {
         first = found_at(play.past.memories, thing)
         note = "{capitalized(thing.label)}: {if first is some(age) { "found at {age}" } else { "not found" }}"
-        <li class.unfound={first is none} data-tip={note}>
+        <li class.unfound={first is none} data-tip={note} tabindex="0">
           <ThingIcon thing={thing}/>
           <span class="sr-only">{note}</span>
           <span class="age" aria-hidden="true">
