@@ -52,6 +52,17 @@ test "a drag that's dropped in midair, outside or after Escape moves nothing" {
   expect tab.is_visible("3 moves left") and is_at_rest(tab)
 }
 
+test "on a phone, a drop on the controls doesn't go through to the room behind them" {
+  tab = open_tab("/")
+  tab.resize(390, 700)
+  lift(tab, "Stool")
+  tab.point_at(css(".controls"), 100.0, 20.0)
+  (room, controls) = (tab.bounding_box(css("#room-parlor")), tab.bounding_box(css(".controls")))
+  expect room.y < controls.y + 20.0 < room.y + room.height
+  tab.pointer_up()
+  expect tab.is_visible("3 moves left") and is_at_rest(tab)
+}
+
 test "a drag that ends where it began is only a wobbly click, and picks the thing up" {
   tab = open_tab("/")
   lift(tab, "Fiddle")

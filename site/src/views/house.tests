@@ -39,6 +39,12 @@ test "each room's line shows the child's reach, with the furniture that's there"
   expect (tab.attribute(css("#room-study .reach"), "style") else "").contains("-133px")
 }
 
+test "the stepladder doesn't cover the place for the stool beside it" {
+  tab = open_tab("/")
+  tab.click("Stool")
+  expect not tab.bounding_box("Carry it to the front room").overlaps(tab.bounding_box("Stepladder"))
+}
+
 test "a fourth move is refused, and putting everything back returns all three" {
   tab = open_tab("/")
   shelve(tab, "Fiddle", "bed")

@@ -13,6 +13,23 @@ test "the child goes and stands by whatever is most tempting" {
   expect tab.attribute(css(".sparkles"), "transform") == "translate(72 -48)"
 }
 
+test "in a narrow window, Tab doesn't leave the paintbox behind the controls" {
+  tab = open_tab("/")
+  tab.resize(800, 600)
+  while not tab.is_focused("Paintbox") { tab.press("tab") }
+  expect not tab.bounding_box("Paintbox").overlaps(tab.bounding_box(css(".controls")))
+}
+
+test "on a phone, the notice about three moves doesn't cover the button that gives them back" {
+  tab = open_tab("/")
+  tab.resize(390, 700)
+  shelve(tab, "Fiddle", "bed")
+  shelve(tab, "Clock", "armchair")
+  shelve(tab, "Atlas", "apple crate")
+  shelve(tab, "Seashell", "picture ledge")
+  expect not tab.bounding_box(css(".toast")).overlaps(tab.bounding_box("Put everything back"))
+}
+
 test "the name and the look are kept, and a blank name gets a default" {
   tab = open_tab("/")
   tab.type("Your child's name", "  ")
