@@ -120,6 +120,37 @@ test "the page and its scenes fit a phone" {
   expect not tab.overflows_horizontally(css(".scene"))
 }
 
+test "the year's controls never cover the focus, and a notice never covers them" {
+  set_time_limit(120s)
+  (width, height) = each((320, 568), (390, 700), (844, 390), (800, 600), (1280, 800))
+  tab = open_tab("/")
+  tab.resize(width, height)
+  pass_years(tab, 1)
+  for (thing, shelf) in [("Fiddle", "bed"), ("Clock", "armchair"), ("Atlas", "apple crate")] {
+    shelve(tab, thing, shelf)
+  }
+
+  shelve(tab, "Seashell", "picture ledge")
+  expect not tab.bounding_box(css(".toast")).overlaps(tab.bounding_box(css(".controls")))
+
+  // The controls are at their tallest with a long note in them.
+  tab.press_in("Matches", "enter")
+  tab.focus("Fairy tales")
+  while not tab.is_focused("Age 1") {
+    tab.press("tab")
+    if tab.count(css(".controls :focus")) > 0 { continue }
+    expect not tab.bounding_box(css(":focus")).overlaps(tab.bounding_box(css(".controls")))
+  }
+}
+
+test "no two buttons in the house overlap, whatever is held" {
+  tab = open_tab("/")
+  tab.click(each("Fiddle", "Stool", "Stepladder"))
+  spots = tab.bounding_boxes(css(".spot"))
+  expect spots.size > 16
+  for i, spot in spots { expect not spots[..i].any(other => other.overlaps(spot)) }
+}
+
 test "whatever has a tooltip can be reached by Tab" {
   tab = if each(true, false) { open_game(game_after([])) } else { open_tab("/") }
   if tab.count("Let the year go by") > 0 {
