@@ -83,7 +83,11 @@ body,
   text-transform: uppercase;
 }
 
+/* Here the year's controls float at the bottom, so the focus and the notices keep clear of them. */
 @media (max-width: 62rem) {
+  html { scroll-padding-bottom: 11rem }
+  .toasts { --toasts-inset: 1rem 1rem auto auto }
+
   .layout {
     grid-template:
       "house house" auto

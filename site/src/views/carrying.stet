@@ -44,10 +44,13 @@ fn give_up() {
 
 fn move_at(pointer: Point) -> Move? {
   held = try play.held
+
+  // In a narrow window, the year's controls float over the house.
+  if is_inside(pointer, try page.rect("#controls")) { return none }
   for room in Room.all {
     box = try page.rect("#room-{room.name}")
+    if not is_inside(pointer, box) { continue }
     (x, y) = (pointer.x - box.x, pointer.y - box.y)
-    if not (0.0 <= x < box.width and 0.0 <= y < box.height) { continue }
     scale = F64(room_width) / box.width
     return match held {
       :furniture(furniture) => :carry(furniture, room)
@@ -56,6 +59,10 @@ fn move_at(pointer: Point) -> Move? {
   }
 
   none
+}
+
+fn is_inside(pointer: Point, box: page.Rect) -> Bool {
+  0.0 <= pointer.x - box.x < box.width and 0.0 <= pointer.y - box.y < box.height
 }
 
 fn shelf_near(room: Room, x: F64, height: F64) -> Shelf? {

@@ -11,8 +11,6 @@ import ./carrying
 // Part of a room, in centimeters. Its x is its middle, and its base is a height above the floor.
 data Area { x: Int, base: Int, width: Int, height: Int }
 
-const whole_floor = Area { x: 208, base: 0, width: 96, height: 70 }
-
 fn area_above(shelf: Shelf) -> Area {
   Area { x: shelf.x, base: shelf.height - 2, width: 50, height: 44 }
 }
@@ -103,7 +101,7 @@ view Buttons(room: Room) {
     } else if play.held == Movable.furniture(furniture) {
       <Vacancy
         move={:carry(furniture, room)}
-        area={whole_floor}
+        area={area_around(furniture)}
         label="Carry it to the {room.label}"
       />
     }

@@ -38,7 +38,7 @@ view Outlook() {
 view Controls() {
   live moves_left = play.current.moves_left()
 
-  <div class="controls">
+  <div class="controls" id="controls">
     <div class="hand" role="status"><Hand/></div>
     <div class="moves">
       <span id="moves-left">"{@moves_left.with_noun("move", "moves")} left"</span>
