@@ -82,10 +82,13 @@ test "a tab changes the save only if it's showing it, and otherwise catches up" 
   }
 }
 
-test "a damaged save gives a new game" {
+const lost_notice = "The saved childhood couldn't be read, so this is a new one."
+
+test "a damaged save gives a new game, and says so" {
   tab = open_blank_tab()
   tab.store(:local, "childhood", `{"game":{"years":7}}`)
   tab.visit("/")
+  expect tab.is_visible(lost_notice)
   pass_years(tab, 1)
   expect tab.is_visible("Wren at 2")
 }
