@@ -93,6 +93,35 @@ test "a damaged save gives a new game, and says so" {
   expect tab.is_visible("Wren at 2")
 }
 
+// A save as the page wrote it. Ada had the letters on her bed at 1, and the stool has moved since.
+const real_save = """
+  \{"game":\{"years":[\{"shelves":["wardrobe","kitchen_sill","bed","alcove","dresser",
+  "low_bookshelf","high_bookshelf","bedroom_sill","cabinet","desk","mantel","kitchen_table",
+  "toy_chest","dresser_top"],"rooms":["kitchen","parlor"]}],"home":\{"shelves":["wardrobe",
+  "kitchen_sill","bed","alcove","dresser","low_bookshelf","high_bookshelf","bedroom_sill","cabinet",
+  "desk","mantel","kitchen_table","toy_chest","dresser_top"],"rooms":["study","parlor"]}},
+  "name":"Ada","look":"curls"}
+  """
+
+test "a real save loads, and however it's damaged, the player is told and its text is kept" {
+  saved = each([
+    real_save, "", "null", real_save[..200], real_save.replace("alcove", "bed"),
+    real_save.replace("alcove", "attic"), real_save.replace(`"desk",`, ""),
+    real_save.replace("curls", "plaits"),
+  ])
+  is_whole = saved == real_save
+  tab = open_blank_tab()
+  tab.store(:local, "childhood", saved)
+  tab.visit("/")
+  expect tab.is_visible(lost_notice) == not is_whole
+  expect tab.is_visible(if is_whole { "Ada at 2" } else { "Wren at 1" })
+  expect tab.count(css("#room-study [data-furniture=stool]")) == Int(is_whole)
+  pass_years(tab, 1)
+  expect tab.attribute("Age 1", "data-tip")
+    == if is_whole { "75 cm: old letters" } else { "75 cm: toolbox" }
+  expect (tab.stored(:local, "childhood.unread") == saved) == not is_whole
+}
+
 test "a save that moved four things in a year gives a new game, and is set aside" {
   var moves: List<Move> = [:shelve(:fiddle, :bed), :shelve(:seeds, :crate), :carry(:stool, :study)]
   is_fair = each(true, false)
