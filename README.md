@@ -107,8 +107,8 @@ own numbers, and calls none of the code that it judges.
 ### Checked as the page runs
 
 A save is tested as it's loaded. If it has two things on a shelf, more than eighteen years, or any
-year that moved more than three things, the page starts a new game. At the next save, the old text
-is set aside in the browser's storage, under `childhood.unread`.
+year that moved more than three things, the page says that it couldn't be read, and starts a new
+game. At the next save, the old text is set aside in the browser's storage, under `childhood.unread`.
 
 ### Where the proofs stop
 

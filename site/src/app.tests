@@ -93,6 +93,13 @@ test "a damaged save gives a new game, and says so" {
   expect tab.is_visible("Wren at 2")
 }
 
+test "a tab that's open when the save is damaged keeps its game, and reports no loss" {
+  tab = open_tab("/")
+  pass_years(tab, 2)
+  tab.store(:local, "childhood", `{"game":{"years":7}}`)
+  expect tab.is_visible("Wren at 3") and not tab.is_visible(lost_notice)
+}
+
 // A save as the page wrote it. Ada had the letters on her bed at 1, and the stool has moved since.
 const real_save = """
   \{"game":\{"years":[\{"shelves":["wardrobe","kitchen_sill","bed","alcove","dresser",

@@ -37,6 +37,17 @@ pub var held: Movable? = none
 // The year whose memories are open.
 pub var scene: Age? = none
 
+// A tab that was already open keeps its game, so it has no loss to report.
+task report_an_unreadable_save {
+  run while @store.is_unreadable and @store.found is none
+
+  toasts.show(
+    "The saved childhood couldn't be read, so this is a new one.",
+    kind: :warning,
+    duration: 0s,
+  )
+}
+
 // Every change to the save goes through here. The parent decided on it while looking at `seen`, so
 // it's refused if another tab has saved something else since then.
 fn change(seen: Saved, make_change: pure fn(edit Saved)) -> ignorable Bool {
