@@ -21,6 +21,14 @@ test "a scene says what was found, where and how, and draws the climb" {
     == "86"
 }
 
+test "a name that's written from right to left stays in front of the height" {
+  tab = open_tab("/")
+  tab.type("Your child's name", "שרה")
+  tab.click("Let the year go by")
+  name = tab.bounding_box(css(".scene header p *", text: "שרה"))
+  expect (name.x - tab.bounding_box(css(".scene header p")).x).abs() < 1.0
+}
+
 test "a picture leaves out the things that hadn't been found by then" {
   tab = open_tab("/")
   pass_years(tab, 3)
