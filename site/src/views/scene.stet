@@ -18,7 +18,7 @@ pub view Scene(age: Age) {
   <dialog.Dialog class="scene" aria-labelledby="scene-title" on.close={play.close_scene()}>
     <header>
       <h2 id="scene-title" tabindex="-1" autofocus>"When I was {age}"</h2>
-      <p><span>{play.name}</span>", {height_at(age)} cm"</p>
+      <p><bdi>{play.name}</bdi>", {height_at(age)} cm"</p>
     </header>
     <div class="memories" key={age}>
       for memory in @memories key memory.thing { <Recollection memory={memory}/> }
