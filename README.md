@@ -101,7 +101,7 @@ own numbers, and calls none of the code that it judges.
   arrangement would have lifted the worry that year.
 - **No year moves more than three things,** counting furniture, and no two things share a shelf.
   Until the game is over, a move within that limit is accepted. It shifts nothing else, except the
-  thing that it swaps with.
+  thing that it swaps with. The moves left are three, less the things that aren't where they were.
 - The child always takes something from home, and it's a thing that they found and don't fear.
 
 ### Checked as the page runs

@@ -79,6 +79,53 @@ pub proof fn no_year_moves_four_things(game: Game, year: Int, movables: [Movable
   every_move_counts(homes[year - 1], homes[year], movables)
 }
 
+// The limit is no tighter than that, either. The movables are all that would have moved this year.
+pub proof fn three_moves_are_allowed(game: Game, move: Move, movables: [Movable]) {
+  spec start = ([Home()] + game.years)[game.years.size]
+
+  require game.years.size < 18 and movables.size <= 3
+  require every movable: Movable {
+    if has_moved(movable, start, moved(game.home, move)) { movables.has(movable) }
+  }
+
+  claim game.allows(move)
+
+  only_moves_count(start, moved(game.home, move), movables)
+}
+
+pub proof fn the_moves_left_are_right(game: Game, movables: [Movable]) {
+  spec start = ([Home()] + game.years)[game.years.size]
+
+  require movables.all_distinct(movable => movable)
+  require every movable: Movable {
+    movables.has(movable) == has_moved(movable, start, game.home)
+  }
+
+  claim game.moves_left() == 3 - movables.size
+
+  every_move_counts(start, game.home, movables)
+  only_moves_count(start, game.home, movables)
+}
+
+proof fn only_moves_count(before: Home, after: Home, movables: [Movable]) {
+  require every movable: Movable {
+    if has_moved(movable, before, after) { movables.has(movable) }
+  }
+
+  claim after.changes_since(before) <= movables.size
+
+  things = Thing.all.filter(thing => after.shelf_of(thing) != before.shelf_of(thing))
+  pieces = Furniture.all.filter(piece => after.room_of(piece) != before.room_of(piece))
+  counted =
+    things.map(thing => Movable.thing(thing)) + pieces.map(piece => Movable.furniture(piece))
+  prove counted.size == after.changes_since(before)
+  prove things.all_distinct(thing => thing)
+  prove pieces.all_distinct(piece => piece)
+  prove counted.all_distinct(movable => movable)
+  prove every movable in counted { has_moved(movable, before, after) }
+  pigeonhole(counted, movable => movable, movables)
+}
+
 proof fn every_move_counts(before: Home, after: Home, movables: [Movable]) {
   require movables.all_distinct(movable => movable)
   require every movable in movables { has_moved(movable, before, after) }
