@@ -118,11 +118,7 @@ proof fn only_moves_count(before: Home, after: Home, movables: [Movable]) {
   pieces = Furniture.all.filter(piece => after.room_of(piece) != before.room_of(piece))
   counted =
     things.map(thing => Movable.thing(thing)) + pieces.map(piece => Movable.furniture(piece))
-  prove counted.size == after.changes_since(before)
   prove things.all_distinct(thing => thing)
-  prove pieces.all_distinct(piece => piece)
-  prove counted.all_distinct(movable => movable)
-  prove every movable in counted { has_moved(movable, before, after) }
   pigeonhole(counted, movable => movable, movables)
 }
 

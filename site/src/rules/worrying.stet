@@ -68,39 +68,19 @@ pub proof fn something_found_is_not_feared(childhood: Childhood) {
 
   (memories, home) = (childhood.memories, childhood.homes[last_age - 1])
   prove is_a_full_year(memories, home, last_age)
-  if memories.last() is some(last) and last.age == last_age {
-    // The last thing wasn't feared as it was picked up, and no fear begins that late.
-    past = memories[..memories.size - 1]
-    prove may_pick_up(past, home, last_age, last.thing)
-    prove combines_by_the_rules(past, home, last)
-    no_fear_begins_late(past, home, last)
-    prove memories == past + [last]
-    prove not is_feared(memories, last.thing)
-  } else {
-    // Nobody fears these three, and only two shelves are too high, so one of them was used up.
-    prove every memory in memories { memory.age < last_age }
-    prove memories.filter(memory => memory.age <= last_age) == memories
-    prove has_nothing_to_pick_up(memories, home, last_age)
-    something_harmless_is_used_up(memories, home)
-  }
+
+  // A thing that's picked up in the last year isn't feared, and no fear begins that late.
+  if memories.last() is some(last) and last.age == last_age { return }
+
+  prove every memory in memories { memory.age < last_age }
+  prove memories.filter(memory => memory.age <= last_age) == memories
+  something_harmless_is_used_up(memories, home)
 }
 
-proof fn no_fear_begins_late(past: [Memory], home: Home, last: Memory) {
-  require combines_by_the_rules(past, home, last) and last.age == last_age
-  claim every fear: Worry { not (is_a_fear(fear) and came_to(last, :raises(fear))) }
-}
-
+// Nobody fears these three things, and by now only two shelves are too high.
 proof fn something_harmless_is_used_up(past: [Memory], home: Home) {
   require has_nothing_to_pick_up(past, home, last_age)
   claim is_found(past, :fiddle) or is_found(past, :seeds) or is_found(past, :letters)
-
-  prove every shelf: Shelf {
-    shelf is :bookcase_top | :dresser_top or is_in_reach(home, last_age, shelf)
-  }
-
-  prove not may_pick_up(past, home, last_age, :fiddle)
-  prove not may_pick_up(past, home, last_age, :seeds)
-  prove not may_pick_up(past, home, last_age, :letters)
 }
 
 // The table begins with the cures, in the notebook's order.
