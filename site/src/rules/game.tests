@@ -1,3 +1,5 @@
+import ./house { Shelf }
+
 test "three things can be moved in a year, as often as you like" {
   var game = Game()
   expect game.rearrange(:shelve(:fiddle, :bed)) and game.rearrange(:carry(:stool, :study))
@@ -11,6 +13,23 @@ test "a swap needs two moves" {
   var game = Game()
   expect game.rearrange(:shelve(:fiddle, :mantel)) and game.moves_left() == 1
   expect not game.rearrange(:shelve(:seeds, :desk))
+}
+
+test "any swap that can be dragged can also be made by way of a free shelf" (
+  earlier: [Move; 3],
+  one: Thing,
+  other: Thing,
+) {
+  var game = Game()
+  for move in earlier { _ = game.rearrange(move) }
+  (from, to) = (game.home.shelf_of(one), game.home.shelf_of(other))
+  var dragged = copy game
+  if one == other or not dragged.rearrange(:shelve(one, to)) { return }
+
+  free =
+    Shelf.all.first_where(shelf => game.home.thing_on(shelf) is none) else panic("six are free")
+  expect game.rearrange(:shelve(one, free)) and game.rearrange(:shelve(other, from))
+  expect game.rearrange(:shelve(one, to)) and game == dragged
 }
 
 test "a new year brings new moves, and putting back goes only as far as its start" {
