@@ -13,16 +13,39 @@ been tried only in Chromium.
     stet test           # runs the tests
     stet prove          # proves the claims
 
+## Open questions for the owner
+
+The brief doesn't settle these, and the claims allow them. The counts are from 1,000 games of random
+moves. A change to any of the first four would alter what some saved games show.
+
+1. **Should the child take from home only what they can reach?** They may take a thing that was put
+   too high in the last year, and then thank you for what you left within reach (about 30 games).
+   They could take the dearest thing that's in reach instead.
+2. **Should a worry begin when it's too late to lift?** "Who is the other child?" can begin at 18
+   (31 games), though every other worry begins by 17.
+3. **Should June's visit answer that question?** She can stay for three weeks, and the note still
+   asks who the other child was (16 games).
+4. **Do the stool and the stepladder have to be found?** Here they're furniture, so a memory's
+   picture shows them even if the child has never climbed them.
+5. **Should the notebook say when a worry can no longer lift?** Once a teenager has used up both of
+   its things, no move will help, but the riddle still shows (73 games, in the last year).
+6. **Should a saved childhood be safe from a later change to the rules?** Only the arrangements are
+   saved. A test notices such a change, but only saving the memories too would undo its effect.
+7. **Should a save outlast a browser that's killed?** Stet's guide says that ordinary storage can
+   then lose its last minute. Its `:unsent` area doesn't, but today's saves would have to be moved
+   there, where an older version of the page wouldn't find them.
+
 ## Playing
 
 - Drag a thing to a shelf, or click it and then click a free shelf. Tab and Enter work too, and
-  Escape puts it down. Dragging one thing onto another swaps them, which moves two.
+  Escape puts it down. Dragging one thing onto another swaps them, which moves two. Without
+  dragging, go by way of a free shelf, which costs no more.
 - Carry the stool or the stepladder to a room to raise the line there.
 - The things that sparkle are the ones that the child will go for. When you're ready, let the year
   go by.
 - A mark on the doorframe opens its year at any time. The game is saved in the browser.
 - Tabs share one game. If another tab has changed it since you looked, or since you were asked about
-  starting again, the page does nothing, says so, and shows the game as it now is.
+  starting again, your step is refused. The page says so, and shows the game as it now is.
 
 ## How the child behaves
 
@@ -88,11 +111,12 @@ own numbers, and calls none of the code that it judges.
 - **Each first discovery happens once, at a recorded age.** A thing's first memory is its discovery,
   no other is, and its recorded age is that memory's. A thing that wasn't found has no age.
 - **A memory never mentions something that hadn't been found.** This is proved of the mentions that
-  are marked in the prose, as in `[fiddle]`, of a combination's two things, and of the list of other
-  things that a picture may show.
+  have been read from marks in the prose, such as `[fiddle]`, of a combination's two things, and of
+  the list of other things that a picture may show. Reading the marks is only tested.
 - **Things combine, and worries lift, just when the rules above say.** A thing lifts the highest
   worry that it can. A worry that has lifted never comes back. Fears never lock each other in: while
-  there are any, one of their riddles points to a thing that isn't feared.
+  there are any, one of their riddles points to a thing that isn't feared. That thing may be used
+  up, though, so it isn't proved that a fear can always still be lifted.
 - **A year goes as it was foreseen.** Letting it go by changes no earlier memory, and adds just the
   ones that were worked out for the sparkles. An open worry is gone afterward if, and only if, the
   forecast was that it would lift. This is proved of the calls that the page makes, in
@@ -108,7 +132,8 @@ own numbers, and calls none of the code that it judges.
 
 A save is tested as it's loaded. If it has two things on a shelf, more than eighteen years, or any
 year that moved more than three things, the page says that it couldn't be read, and starts a new
-game. At the next save, the old text is set aside in the browser's storage, under `childhood.unread`.
+game. At the next save, the old text is set aside in the browser's storage, under
+`childhood.unread`.
 
 ### Where the proofs stop
 
@@ -116,12 +141,14 @@ game. At the next save, the old text is set aside in the browser's storage, unde
   feeds, and each combination's things, ages and order. The rulebook has its own copy only of what
   each fear is of and what lifts each worry. A test compares the tables with a record of them.
 - **The prose is only tested.** That every mention is marked is checked by searching all of it for a
-  list of words that would give each thing away. That a story is told at all, and when it brings in
-  a second thing, are tested too. Working out a childhood is proved not to panic, unless a mark
-  names a thing that doesn't exist, and a test reads every mark.
+  list of words that would give each thing away, so a mention in other words would get past. That
+  the right story is told, and when it brings in a second thing, are tested too. Working out a
+  childhood is proved not to panic, unless a mark names a thing that doesn't exist, and a test reads
+  every mark.
 - **Everything that's drawn or clicked is only tested:** that the page passes the rules the right
   values and shows their answers, the lines of reach, the marks, the notebook and its order, the
-  pictures, dragging, saving, and two tabs at once. So is the rest of what the note says.
+  pictures, what's said of each thing and of a quiet year, dragging, saving, and two tabs at once.
+  So is the rest of what the note says, including which thing is the dearest.
 
 ### The model and the record
 
