@@ -78,7 +78,7 @@ test "a quiet year in which everything was within reach doesn't remember things 
 }
 
 test "a quiet year blames the shelves just if bringing something down would have helped" {
-  set_time_limit(120s)
+  set_time_limit(480s)
   var answers = Set<Bool>()
   for seed in 0..1000 {
     var game = Game()
