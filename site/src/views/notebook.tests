@@ -32,6 +32,7 @@ test "a worry is listed from when it's raised until it's settled" {
 }
 
 const will_lift = "Will lift this year."
+const too_late = "Too late to lift."
 const another_first = "Another worry has to lift first."
 
 // Each listed worry, with whatever is written under its riddle.
@@ -66,8 +67,50 @@ test "a worry that the child is too young to lose gives its age" {
   expect listed(tab) == [(:loss, will_lift), (:money, "Not before 10.")]
   grow_to(tab, 9)
   expect listed(tab) == [(:money, "Not before 10.")]
-  grow_to(tab, 10)
-  expect listed(tab) == [(:money, "")]
+
+  // Both of its things have been picked up by now.
+  for age in 10..=11 {
+    grow_to(tab, age)
+    expect listed(tab) == [(:money, "Not before 13.")]
+  }
+
+  grow_to(tab, 12)
+  expect listed(tab) == [(:money, "Not before 13."), (:regret, "Not before 13.")]
+  grow_to(tab, 13)
+  expect listed(tab).has((:money, ""))
+}
+
+test "a worry whose things the teenager has used up is too late to lift" {
+  set_time_limit(120s)
+  tab = open_tab("/")
+  grow_to(tab, 7)
+  shelve(tab, "Old letters", "bed")
+  grow_to(tab, 17)
+  expect listed(tab) == [(:other_child, too_late), (:money, "")]
+  grow_to(tab, 18)
+  expect listed(tab) == [(:other_child, too_late), (:money, will_lift)]
+}
+
+test "a worry whose things are used up, or feared because of it, waits for the next stage" {
+  set_time_limit(120s)
+  tab = open_tab("/")
+  grow_to(tab, 7)
+  expect listed(tab) == [(:wolf, "Not before 8.")]
+  grow_to(tab, 8)
+  expect listed(tab) == [(:wolf, ""), (:loss, will_lift)]
+  grow_to(tab, 12)
+  expect listed(tab) == [(:money, "Not before 13.")]
+}
+
+test "waiting for the next stage is told ahead of waiting for another worry" {
+  set_time_limit(120s)
+  tab = open_tab("/")
+  grow_to(tab, 2)
+  shelve(tab, "Telescope", "bed")
+  grow_to(tab, 7)
+  expect listed(tab) == [(:wolf, ""), (:sky, "Not before 8.")]
+  grow_to(tab, 8)
+  expect listed(tab).has((:sky, will_lift))
 }
 
 test "a question waits while either of its things is feared" {
