@@ -6,7 +6,7 @@ import ./growth { Age, last_age }
 import ./house { Home }
 import ./memory { Memory }
 import ./mind { is_afraid_of, is_settled, open_worries }
-import ./rulebook { is_a_fear, is_feared, is_worried, remedy_for }
+import ./rulebook { is_a_fear, is_feared, is_used_up, is_worried, remedy_for }
 import ./worries { Worry }
 
 pub type Forecast = will_lift | not_before(Int) | another_first
@@ -86,4 +86,20 @@ pub proof fn waiting_costs_nothing(
   require forecast_for(childhood.memories, coming, childhood.homes.size + 1, worry)
     is some(:not_before(_))
   claim if a_year_on(childhood, other_home) returns older { is_worried(older.memories, worry) }
+}
+
+// A riddle with no line under it invites the parent to spend moves. So it always points to a thing
+// that the child would pick up this year, if it were within reach.
+pub proof fn a_bare_riddle_points_to_something_wanted(
+  past: [Memory],
+  coming: [Memory],
+  age: Age,
+  worry: Worry,
+) {
+  require is_worried(past, worry) and forecast_for(past, coming, age, worry) is none
+
+  spec remedy = remedy_for(worry)
+  claim any thing in [remedy.0, remedy.1] {
+    not is_feared(past, thing) and not is_used_up(past, age, thing)
+  }
 }

@@ -76,14 +76,18 @@ pub spec fn points_for(past: [Memory], interest: Interest) -> Int {
     + 2 * past.count(memory => came_to(memory, :kindles(interest)))
 }
 
+pub spec fn is_used_up(past: [Memory], age: Age, thing: Thing) -> Bool {
+  any memory in past {
+    memory.thing == thing and stage_of(memory.age) == stage_of(age)
+  }
+}
+
 pub spec fn may_pick_up(past: [Memory], home: Home, age: Age, thing: Thing) -> Bool {
   opaque
 
   is_in_reach(home, age, home.shelf_of(thing))
     and not is_feared(past, thing)
-    and every memory in past {
-      memory.thing != thing or stage_of(memory.age) != stage_of(age)
-    }
+    and not is_used_up(past, age, thing)
 }
 
 pub spec fn appeal_of(past: [Memory], home: Home, age: Age, thing: Thing) -> Int {
