@@ -82,13 +82,21 @@ child picks up one of them, and all of these hold at that moment:
 - The thing isn't lifting another worry. It lifts one at most, the highest in the notebook's list
   that it can.
 
+A worry is *stalled* if, as the year begins, each of its two things has either been investigated in
+that year's stage, or is one that this same worry makes the child fear.
+
 Under each riddle, the notebook shows the first of these that applies to the year being arranged, or
 nothing if none does. They name no thing.
 
 1. "Will lift this year.", if letting the year go by now would lift it. This follows every move.
-2. "Not before 10.", with that worry's own age, if the child is too young.
-3. "Another worry has to lift first.", if as the year begins the child fears either of a question's
+2. "Too late to lift.", if it's stalled and the year is 13 or later.
+3. "Not before 13.", if the child is too young or it's stalled. The age is the worry's own or, if
+   it's stalled, the later of that and the first age of the next stage.
+4. "Another worry has to lift first.", if as the year begins the child fears either of a question's
    two things, or both of a fear's.
+
+A riddle with no line isn't a promise that it can be solved. There may be too few years left to find
+both of its things, for one.
 
 After the last year there's no list, and the worries that are left are in the child's note.
 

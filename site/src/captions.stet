@@ -1,7 +1,7 @@
 // What the page tells the parent about the things in the house.
 import ./rules/curiosity { is_done_with }
 import ./rules/forecast { Forecast }
-import ./rules/growth { Age, age_to_reach, last_age, stage_at }
+import ./rules/growth { Age, age_to_reach, next_stage_begins, stage_at }
 import ./rules/house { Furniture, Home }
 import ./rules/meaning { meaning_of }
 import ./rules/memory { Memory, found_at }
@@ -39,11 +39,8 @@ fn prospect(past: [Memory], coming: [Memory], home: Home, age: Age, thing: Thing
 }
 
 fn fresh_again(age: Age) -> Text {
-  for later in age..=last_age {
-    if stage_at(later) != stage_at(age) { return "It will mean something new at {later}." }
-  }
-
-  "It has said all that it has to say."
+  later = next_stage_begins(stage_at(age)) else return "It has said all that it has to say."
+  "It will mean something new at {later}."
 }
 
 pub fn furniture_status(age: Age, furniture: Furniture) -> Text {
@@ -58,6 +55,7 @@ pub fn furniture_status(age: Age, furniture: Furniture) -> Text {
 pub fn forecast_line(forecast: Forecast) -> Text {
   match forecast {
     :will_lift => "Will lift this year."
+    :too_late => "Too late to lift."
     :not_before(age) => "Not before {age}."
     :another_first => "Another worry has to lift first."
   }

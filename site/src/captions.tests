@@ -1,4 +1,5 @@
 import ./rules/childhood { raised_by }
+import ./rules/growth { last_age }
 import ./rules/house { Move }
 
 test "what's said of each thing is borne out by what the child then does" (years: [[Move; 3]; 18]) {

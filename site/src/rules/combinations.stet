@@ -1,5 +1,6 @@
 // Two discoveries can combine into an interest, a fear or an awkward question.
 import ./meaning { Interest }
+import ./rulebook { fear_of, remedy_for }
 import ./things { Thing }
 import ./worries { Worry }
 
@@ -49,7 +50,17 @@ pub table Combination | first: Thing | second: Thing | from: Int | until: Int | 
 
 pub fn Combination.involves(self, thing: Thing) -> Bool { thing == @first or thing == @second }
 
+// A fear is of the two things that raised it. A question makes nothing frightening.
+pub fn makes_frightening(worry: Worry, thing: Thing) -> Bool {
+  claim result == (fear_of(thing) == worry)
+
+  worry.kind == :fear
+    and Combination.all.any(cause => cause.outcome == :raises(worry) and cause.involves(thing))
+}
+
 pub fn cure_for(worry: Worry) -> Combination {
+  claim (result.first, result.second, result.from) == remedy_for(worry)
+
   Combination.all.first_where(combination => combination.outcome == :settles(worry))
     else panic("every worry has a cure")
 }

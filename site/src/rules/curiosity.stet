@@ -6,8 +6,8 @@ import ./memory { Memory, found_at }
 import ./mind { is_afraid_of, strength }
 import ./reach { can_reach }
 import ./rulebook {
-  appeal_of, has_nothing_to_pick_up, interest_fed_by, is_found, is_the_choice, may_pick_up,
-  points_for, wins_over,
+  appeal_of, has_nothing_to_pick_up, interest_fed_by, is_found, is_the_choice, is_used_up,
+  may_pick_up, points_for, wins_over,
 }
 import ./things { Thing }
 
@@ -31,6 +31,8 @@ fn appeal(past: [Memory], home: Home, age: Age, thing: Thing) -> Int {
 
 // A thing has nothing more to say until the next stage.
 pub fn is_done_with(past: [Memory], age: Age, thing: Thing) -> Bool {
+  claim result == is_used_up(past, age, thing)
+
   past.any(memory => memory.thing == thing and stage_at(memory.age) == stage_at(age))
 }
 

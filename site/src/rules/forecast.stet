@@ -1,24 +1,30 @@
 // What the parent is told about a worry, for the year that's being arranged.
 import ./childhood { Childhood, a_year_on, one_more_year, raised_in }
-import ./combinations { cure_for }
+import ./combinations { cure_for, makes_frightening }
+import ./curiosity { is_done_with }
 import ./game { Game }
-import ./growth { Age, last_age }
+import ./growth { Age, last_age, next_stage_begins, stage_at }
 import ./house { Home }
 import ./memory { Memory }
 import ./mind { is_afraid_of, is_settled, open_worries }
-import ./rulebook { is_a_fear, is_feared, is_used_up, is_worried, remedy_for }
+import ./rulebook { is_a_fear, is_feared, is_stalled, is_used_up, is_worried, remedy_for }
 import ./worries { Worry }
 
-pub type Forecast = will_lift | not_before(Int) | another_first
+pub type Forecast = will_lift | too_late | not_before(Int) | another_first
 
 // `coming` is what the year would bring. It's asked first, since the year's first thing may lift
 // a fear that stood in the way of its second.
 pub fn forecast_for(past: [Memory], coming: [Memory], age: Age, worry: Worry) -> Forecast? {
   spec remedy = remedy_for(worry)
   spec feared = Int(is_feared(past, remedy.0)) + Int(is_feared(past, remedy.1))
+  spec next_stage = if age < 4 { 4 } else if age < 8 { 8 } else { 13 }
   claim result is some(:will_lift)
     or result
-      == if age < remedy.2 {
+      == if is_stalled(past, age, worry) and age >= 13 {
+        some(Forecast.too_late)
+      } else if is_stalled(past, age, worry) {
+        some(Forecast.not_before(max(remedy.2, next_stage)))
+      } else if age < remedy.2 {
         some(Forecast.not_before(remedy.2))
       } else if feared == 2 or (feared == 1 and not is_a_fear(worry)) {
         some(Forecast.another_first)
@@ -28,6 +34,11 @@ pub fn forecast_for(past: [Memory], coming: [Memory], age: Age, worry: Worry) ->
 
   if is_settled(coming, worry) { return :will_lift }
   cure = cure_for(worry)
+  if has_stalled(past, age, worry) {
+    fresh_start = next_stage_begins(stage_at(age)) else return :too_late
+    return :not_before(max(cure.from, fresh_start))
+  }
+
   if age < cure.from { return :not_before(cure.from) }
 
   (fears_first, fears_second) = (is_afraid_of(past, cure.first), is_afraid_of(past, cure.second))
@@ -37,6 +48,18 @@ pub fn forecast_for(past: [Memory], coming: [Memory], age: Age, worry: Worry) ->
   }
 
   if is_held_up { :another_first } else { none }
+}
+
+// Whether the child will pick up neither of the things that would lift a worry, for the rest of
+// this stage. A thing that's feared for some other worry doesn't count, since that one may lift
+// first.
+fn has_stalled(past: [Memory], age: Age, worry: Worry) -> Bool {
+  claim result == is_stalled(past, age, worry)
+
+  cure = cure_for(worry)
+  [cure.first, cure.second].all(
+    thing => is_done_with(past, age, thing) or makes_frightening(worry, thing)
+  )
 }
 
 // An open worry is gone after the year if, and only if, the forecast was that it would lift.

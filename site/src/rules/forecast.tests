@@ -41,6 +41,31 @@ test "a fear counts as the year begins, and gives way to the age and to a promis
   expect forecast_for(past, [spring, cards], 10, :money) == Forecast.will_lift
 }
 
+test "a stalled worry waits for the later of its own age and the next stage, if there is one" {
+  (age, forecast) = each([
+    (7, Forecast.not_before(10)), (8, :not_before(13)), (12, :not_before(13)), (13, :too_late),
+    (18, :too_late),
+  ])
+  past = [memory_of(age, :toolbox), memory_of(age, :recipes)]
+  expect forecast_for(past, [], age, :money) == forecast
+}
+
+test "what was picked up in the stage before doesn't stall a worry" {
+  past = [memory_of(12, :toolbox), memory_of(12, :recipes)]
+  expect forecast_for(past, [], 13, :money) is none
+}
+
+test "a feared thing stalls only the worry that makes it frightening" {
+  // The photograph and the recipe tin are feared, and the seeds and the toolbox are used up.
+  past = [
+    memory_of(6, :photograph, combination: :where_she_went),
+    memory_of(13, :seeds),
+    memory_of(14, :toolbox),
+  ]
+  expect forecast_for(past, [], 15, :loss) == Forecast.too_late
+  expect forecast_for(past, [], 15, :money) == Forecast.another_first
+}
+
 test "a parent who is told to wait couldn't have done better" (years: [[Move; 3]; 18]) {
   whole = raised_by(years.map(moves => moves.map(move => move)))
   for age in 1..=last_age {
@@ -51,6 +76,7 @@ test "a parent who is told to wait couldn't have done better" (years: [[Move; 3]
 
       // This is what the parent reads before finding the moves that lift it.
       match forecast_for(past, [], age, worry) {
+        some(:too_late) => panic("a worry lifted after it was too late")
         some(:not_before(earliest)) => expect later[at].age >= earliest
         some(:another_first) => expect Worry.all.any(other => is_settled(later[..at], other))
         else => {}
@@ -60,6 +86,6 @@ test "a parent who is told to wait couldn't have done better" (years: [[Move; 3]
 }
 
 test "no line names a thing" {
-  forecast = each(Forecast.will_lift, Forecast.not_before(10), Forecast.another_first)
+  forecast = each([Forecast.will_lift, :too_late, :not_before(10), :another_first])
   expect named_in(forecast_line(forecast)).is_empty()
 }

@@ -19,6 +19,14 @@ pub table stage_at(age: Age) -> Stage {
   else   => :teen
 }
 
+// The age at which the next stage begins. A teenager has none to come.
+pub table next_stage_begins(stage: Stage) -> Age? {
+  :toddler => 4
+  :little  => 8
+  :middle  => 13
+  :teen    => none
+}
+
 const heights = [
   75, 86, 95, 102, 109, 116, 122, 128, 134, 139, 144, 150, 156, 161, 166, 170, 174, 177,
 ]
@@ -44,6 +52,12 @@ pub fn age_to_reach(height: Int) -> Age? {
   }
 
   none
+}
+
+pub proof fn a_stage_lasts_until_the_next_begins(age: Age, later: Age) {
+  require age <= later
+  claim (stage_at(later) != stage_at(age))
+    == (next_stage_begins(stage_at(age)) is some(first) and first <= later)
 }
 
 pub proof fn every_year_reaches_higher(younger: Age, older: Age) {

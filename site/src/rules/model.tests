@@ -167,6 +167,13 @@ pub fn Model.forecast(self, home: Home, worry: Worry) -> Forecast? {
   _ = older.live(home)
   if not older.began.has(worry) { return :will_lift }
   (one, other, from) = riddle(worry)
+  used_up = if older.stage == @stage { @used_up } else { [] }
+  is_stalled = [one, other].all(thing => used_up.has(thing) or frights(worry).has(thing))
+  if is_stalled {
+    next_stage = [4, 8, 13].first_where(first => first > older.age) else return :too_late
+    return :not_before(max(from, next_stage))
+  }
+
   if older.age < from { return :not_before(from) }
   feared = [one, other].count(thing => @fears(thing))
   is_question = frights(worry).is_empty()

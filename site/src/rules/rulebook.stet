@@ -140,6 +140,14 @@ pub spec fn remedy_for(worry: Worry) -> (Thing, Thing, Int) {
 
 pub spec fn is_a_fear(worry: Worry) -> Bool { worry is :wolf | :sea | :fire | :loss | :sky }
 
+// Each of the riddle's things has been investigated at this stage, or is feared for this very
+// worry.
+pub spec fn is_stalled(past: [Memory], age: Age, worry: Worry) -> Bool {
+  (one, other, _) = remedy_for(worry)
+  (is_used_up(past, age, one) or fear_of(one) == worry)
+    and (is_used_up(past, age, other) or fear_of(other) == worry)
+}
+
 pub spec fn came_before(past: [Memory], age: Age, outcome: Outcome) -> Bool {
   any memory in past { memory.age < age and came_to(memory, outcome) }
 }

@@ -46,7 +46,7 @@ view Worries() {
       }
     </ul>
     <small>
-      "A worry can lift when the right two things have been found and are in reach, and one of them is picked up. Each thing that's picked up lifts one worry at most."
+      "A worry can lift when the right two things have been found and are in reach, and one of them is picked up. Each thing that's picked up lifts one worry at most. A thing is picked up only once in each stage of childhood."
     </small>
   </section>
 }

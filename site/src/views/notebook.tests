@@ -148,7 +148,7 @@ test "the promise that a worry will lift follows every move" {
   tab.click("Put everything back")
   expect listed(tab) == [(:sea, will_lift)]
   grow_to(tab, 7)
-  expect listed(tab) == [(:wolf, "")]
+  expect listed(tab) == [(:wolf, "Not before 8.")]
 }
 
 test "a worry that nothing is done about has only its riddle, and stays" {
@@ -164,7 +164,7 @@ test "the notebook says only that a worry can lift" {
   tab = open_tab("/")
   grow_to(tab, 5)
   expect tab.texts(css(".notebook small")) == [
-    "A worry can lift when the right two things have been found and are in reach, and one of them is picked up. Each thing that's picked up lifts one worry at most.",
+    "A worry can lift when the right two things have been found and are in reach, and one of them is picked up. Each thing that's picked up lifts one worry at most. A thing is picked up only once in each stage of childhood.",
   ]
 }
 
