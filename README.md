@@ -129,8 +129,9 @@ own numbers, and calls none of the code that it judges.
   ones that were worked out for the sparkles. An open worry is gone afterward if, and only if, the
   forecast was that it would lift. This is proved of the calls that the page makes, in
   forecast.stet, though the page works the whole childhood out afresh each year.
-- **The forecast's other two lines are given as described.** If it's "Not before 10.", no other
-  arrangement would have lifted the worry that year.
+- **The forecast's other three lines are given as described.** After "Too late to lift.", no way of
+  arranging the house lifts that worry, and after "Not before 13.", none lifts it before the age
+  given. A riddle with no line points to a thing that's neither feared nor used up.
 - **No year moves more than three things,** counting furniture, and no two things share a shelf.
   Until the game is over, a move within that limit is accepted. It shifts nothing else, except the
   thing that it swaps with. The moves left are three, less the things that aren't where they were.

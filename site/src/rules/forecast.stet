@@ -1,5 +1,7 @@
 // What the parent is told about a worry, for the year that's being arranged.
-import ./childhood { Childhood, a_year_on, one_more_year, raised_in }
+import ./childhood {
+  Childhood, a_thing_lifts_the_first_worry_that_it_can, a_year_on, one_more_year, raised_in,
+}
 import ./combinations { cure_for, makes_frightening }
 import ./curiosity { is_done_with }
 import ./game { Game }
@@ -7,7 +9,10 @@ import ./growth { Age, last_age, next_stage_begins, stage_at }
 import ./house { Home }
 import ./memory { Memory }
 import ./mind { is_afraid_of, is_settled, open_worries }
-import ./rulebook { is_a_fear, is_feared, is_stalled, is_used_up, is_worried, remedy_for }
+import ./rulebook {
+  came_to, fear_of, may_pick_up, stage_of, is_a_fear, is_feared, is_stalled, is_used_up, is_worried,
+  remedy_for,
+}
 import ./worries { Worry }
 
 pub type Forecast = will_lift | too_late | not_before(Int) | another_first
@@ -97,18 +102,68 @@ pub proof fn the_year_goes_as_foreseen(game: Game, worry: Worry) {
   one_more_year(game.years, game.home)
 }
 
-// A parent who reads "Not before 10." loses nothing by waiting, since no other way of arranging
-// the house would have lifted the worry.
+spec fn grows_into(before: Childhood, after: Childhood) -> Bool {
+  before.memories.size <= after.memories.size
+    and after.memories[..before.memories.size] == before.memories
+    and every memory in after.memories[before.memories.size..] { memory.age > before.homes.size }
+}
+
+fn years_on(childhood: Childhood, homes: [Home]) -> Childhood {
+  require childhood.homes.size + homes.size <= last_age
+  claim result.homes == childhood.homes + homes and grows_into(childhood, result)
+
+  var older = copy childhood
+  for i, home in homes {
+    invariant older.homes == childhood.homes + homes[..i] and grows_into(childhood, older)
+
+    older.live_a_year(home)
+  }
+
+  older
+}
+
+// A parent loses nothing by believing the notebook. However the house is arranged from now on, a
+// worry never lifts after "Too late to lift.", and not until 13 after "Not before 13."
 pub proof fn waiting_costs_nothing(
   childhood: Childhood,
   coming: [Memory],
-  other_home: Home,
+  homes: [Home],
   worry: Worry,
 ) {
   require childhood.homes.size < last_age and is_worried(childhood.memories, worry)
-  require forecast_for(childhood.memories, coming, childhood.homes.size + 1, worry)
-    is some(:not_before(_))
-  claim if a_year_on(childhood, other_home) returns older { is_worried(older.memories, worry) }
+  require childhood.homes.size + homes.size <= last_age
+  claim if years_on(childhood, homes) returns older {
+    match forecast_for(childhood.memories, coming, childhood.homes.size + 1, worry) {
+      some(:too_late) => is_worried(older.memories, worry)
+      some(:not_before(age)) => is_worried(older.memories, worry) or older.homes.size >= age
+      else => true
+    }
+  }
+
+  no_worry_lifts_early(childhood, years_on(childhood, homes), worry)
+}
+
+// A worry waits for its own age and, if it has stalled, for another stage.
+proof fn no_worry_lifts_early(before: Childhood, after: Childhood, worry: Worry) {
+  require before.homes.size < last_age and grows_into(before, after)
+
+  spec age = before.homes.size + 1
+  claim if is_worried(before.memories, worry) and not is_worried(after.memories, worry) {
+    any memory in after.memories {
+      memory.age >= max(age, remedy_for(worry).2)
+        and not (is_stalled(before.memories, age, worry) and stage_of(memory.age) == stage_of(age))
+    }
+  }
+
+  if not is_worried(before.memories, worry) { return }
+  at = after.memories.find_where(memory => came_to(memory, :settles(worry))) else return
+  prove at >= before.memories.size
+  a_thing_lifts_the_first_worry_that_it_can(after, at, worry)
+
+  // The thing that lifted it was one that the child was willing to pick up.
+  (past, memory) = (after.memories[..at], after.memories[at])
+  prove may_pick_up(past, after.homes[memory.age - 1], memory.age, memory.thing)
+  prove not is_used_up(past, memory.age, memory.thing) and fear_of(memory.thing) != worry
 }
 
 // A riddle with no line under it invites the parent to spend moves. So it always points to a thing
