@@ -1,5 +1,6 @@
 import test_tabs { css, open_tab, role, wait }
 import ../rules/game { game_after }
+import ../rules/house as house_rules { Room }
 import ./house { pass_years }
 import ./notebook { open_game }
 
@@ -45,6 +46,12 @@ test "a child who still fears the sea leaves the radio, though it's in the most 
 
   // The radio is in five. Of the three things that are in four, the seeds were found first.
   expect tab.has_text(css("#keepsake"), "I've taken the seed packets.")
+}
+
+test "the child takes the toolbox from the top of the dresser only if there's something to climb" {
+  (room, taken) = each([(Room.bedroom, "seed packets"), (:kitchen, "toolbox")])
+  tab = open_game(game_after([(18, :shelve(:toolbox, :dresser_top)), (18, :carry(:stool, room))]))
+  expect tab.has_text(css("#keepsake"), "I've taken the {taken}.")
 }
 
 test "the keyboard can find out which thing was never found" {
