@@ -4,7 +4,7 @@ import ./growth { last_age }
 import ./meaning { Interest }
 import ./memory { Memory }
 import ./mind { is_afraid_of, open_worries, strength }
-import ./rulebook { is_feared, is_found }
+import ./rulebook { is_feared, is_found, is_in_reach }
 import ./things { Thing }
 import ./worries { Worry }
 
@@ -49,10 +49,14 @@ pub fn keepsake(past: [Memory]) -> Thing? {
     .max_by(memory => fondness(past, memory.thing))?.thing
 }
 
-// However many fears are left, there's something to take.
+// However many fears are left, and wherever things were put, there's something to take, and the
+// child can get to it.
 pub proof fn nobody_leaves_empty_handed(childhood: Childhood) {
   require childhood.homes.size == last_age
-  claim keepsake(childhood.memories) is not none
+  claim keepsake(childhood.memories) is some(thing)
+    and is_found(childhood.memories, thing)
+    and not is_feared(childhood.memories, thing)
+    and is_in_reach(childhood.homes[17], 18, childhood.homes[17].shelf_of(thing))
 
   something_found_is_not_feared(childhood)
 }
