@@ -65,8 +65,9 @@ The brief leaves these open, so they're this page's choices.
   later year than the one in which "Why didn't you write back?" lifts.
 - A fear keeps the child from its two things until another combination settles it.
 - A story brings in a second thing only if that has been found, is within reach and isn't feared.
-- At eighteen the child takes the thing that's in the most memories, of those that they don't fear,
-  wherever it is. A tie goes to the one that was found first.
+- At eighteen the child takes the thing that's in the most memories, of those that they've found,
+  don't fear, and can reach in the house as it was at 18, with the furniture counted as usual. A tie
+  goes to the one that was found first.
 
 ## When a worry lifts
 
@@ -135,7 +136,8 @@ own numbers, and calls none of the code that it judges.
 - **No year moves more than three things,** counting furniture, and no two things share a shelf.
   Until the game is over, a move within that limit is accepted. It shifts nothing else, except the
   thing that it swaps with. The moves left are three, less the things that aren't where they were.
-- The child always takes something from home, and it's a thing that they found and don't fear.
+- **The grown child always takes something from home,** and it's a thing that they found, don't
+  fear, and can reach in the house as it was at 18.
 
 ### Checked as the page runs
 

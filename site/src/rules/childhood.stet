@@ -11,8 +11,8 @@ import ./prose { Piece, tell }
 import ./reach { can_reach, step_for }
 import ./rulebook {
   came_to, can_lift, can_make, found_and_in_reach, gets_to, has_nothing_to_pick_up, is_a_fear,
-  is_feared, is_found, is_the_choice, is_the_combination, is_worried, may_pick_up, remedy_for,
-  things_a_year,
+  is_feared, is_found, is_the_choice, is_the_combination, is_worried, may_pick_up, may_take,
+  remedy_for, things_a_year,
 }
 import ./sequels { sequel_of }
 import ./things { Thing }

@@ -1,10 +1,12 @@
 // The note that the child leaves on the kitchen table, at eighteen.
-import ./childhood { Childhood, something_found_is_not_feared }
+import ./childhood { Childhood, something_may_be_taken }
 import ./growth { last_age }
+import ./house { Home }
 import ./meaning { Interest }
 import ./memory { Memory }
 import ./mind { is_afraid_of, open_worries, strength }
-import ./rulebook { is_feared, is_found, is_in_reach }
+import ./reach { can_reach }
+import ./rulebook { may_take }
 import ./things { Thing }
 import ./worries { Worry }
 
@@ -38,27 +40,33 @@ fn fondness(past: [Memory], thing: Thing) -> Int {
   past.count(memory => memory.thing == thing or memory.combination?.involves(thing) == true)
 }
 
-// The child takes along the thing that's in the most memories, of those that they don't fear. A tie
-// goes to the older friend.
-pub fn keepsake(past: [Memory]) -> Thing? {
-  claim if result is some(thing) { is_found(past, thing) and not is_feared(past, thing) }
-  claim (result is none) == every memory in past { is_feared(past, memory.thing) }
+// The thing that's in the most memories, of those that the child doesn't fear and can reach at
+// eighteen. A tie goes to the older friend.
+fn dearest_in_reach(past: [Memory], home: Home) -> Thing? {
+  claim if result is some(thing) { may_take(past, home, thing) }
+  claim (result is none) == every memory in past { not may_take(past, home, memory.thing) }
 
   past
-    .filter(memory => not is_afraid_of(past, memory.thing))
+    .filter(
+      memory => not is_afraid_of(past, memory.thing)
+        and can_reach(home, last_age, home.shelf_of(memory.thing))
+    )
     .max_by(memory => fondness(past, memory.thing))?.thing
+}
+
+// What the child takes along from the house as it was in the last year.
+pub fn keepsake(childhood: Childhood) -> Thing? {
+  dearest_in_reach(childhood.memories, try childhood.homes.get(last_age - 1))
 }
 
 // However many fears are left, and wherever things were put, there's something to take, and the
 // child can get to it.
 pub proof fn nobody_leaves_empty_handed(childhood: Childhood) {
   require childhood.homes.size == last_age
-  claim keepsake(childhood.memories) is some(thing)
-    and is_found(childhood.memories, thing)
-    and not is_feared(childhood.memories, thing)
-    and is_in_reach(childhood.homes[17], 18, childhood.homes[17].shelf_of(thing))
+  claim keepsake(childhood) is some(thing)
+    and may_take(childhood.memories, childhood.homes[17], thing)
 
-  something_found_is_not_feared(childhood)
+  something_may_be_taken(childhood)
 }
 
 // The worries that were never settled leave home too.

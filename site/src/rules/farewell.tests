@@ -1,4 +1,5 @@
 import ./childhood { moves_from, raised_by }
+import ./house { Move }
 import ./model { Model }
 import ./mind { memory_of }
 import ./vocabulary { named_in }
@@ -15,7 +16,14 @@ test "a thing grows dearer by being combined, too" {
     memory_of(5, :radio),
     memory_of(6, :fiddle, combination: :playing_along),
   ]
-  expect keepsake(past) == Thing.radio
+  expect dearest_in_reach(past, Home()) == Thing.radio
+}
+
+test "only the last year's house decides what can be taken" {
+  var years = List.filled(18, List<Move>())
+  years[16] = [:shelve(:toolbox, :dresser_top), :carry(:stool, :bedroom)]
+  years[17] = [:carry(:ladder, :kitchen)]
+  expect keepsake(raised_by(years)) == Thing.toolbox
 }
 
 test "the postscript has only the worries that are still open" {
@@ -62,10 +70,11 @@ test "a drawn childhood's note has all its worries, its two best interests and i
 
   expect calling(childhood.memories) == calling_for(top_two[0], top_two[1])
 
-  welcome = model.found.keys().filter(thing => not model.fears(thing))
+  home = childhood.homes[17]
+  welcome =
+    model.found.keys().filter(thing => model.has_at_hand(home, thing) and not model.fears(thing))
   most = welcome.map(thing => appearances[thing]).max()
-  expect keepsake(childhood.memories)
-    == welcome.first_where(thing => appearances.get(thing) == most)
+  expect keepsake(childhood) == welcome.first_where(thing => appearances.get(thing) == most)
 }
 
 pub fn lingers_in(note: Str, worry: Worry) -> Bool { note.contains(what_lingers(worry)) }

@@ -75,7 +75,7 @@ fn Model.ways_to(self, home: Home, thing: Thing) -> List<Furniture?> {
   ways
 }
 
-fn Model.has_at_hand(self, home: Home, thing: Thing) -> Bool {
+pub fn Model.has_at_hand(self, home: Home, thing: Thing) -> Bool {
   @found.has(thing) and not @ways_to(home, thing).is_empty()
 }
 

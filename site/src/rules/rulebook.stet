@@ -122,6 +122,13 @@ pub spec fn found_and_in_reach(past: [Memory], home: Home, age: Age, in_hand: Th
   )
 }
 
+// What a grown child may take from this home.
+pub spec fn may_take(past: [Memory], home: Home, thing: Thing) -> Bool {
+  is_found(past, thing)
+    and not is_feared(past, thing)
+    and is_in_reach(home, 18, home.shelf_of(thing))
+}
+
 // The two things that a worry's riddle points to, and the age from which they help.
 pub spec fn remedy_for(worry: Worry) -> (Thing, Thing, Int) {
   match worry {

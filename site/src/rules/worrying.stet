@@ -61,15 +61,18 @@ pub proof fn fears_never_lock_each_other_in(past: [Memory], fear: Worry) {
   }
 }
 
-// A grown child has found something that they don't fear.
-pub proof fn something_found_is_not_feared(childhood: Childhood) {
+// A grown child has found something that they don't fear, and that's still within reach.
+pub proof fn something_may_be_taken(childhood: Childhood) {
   require childhood.homes.size == last_age
-  claim any memory in childhood.memories { not is_feared(childhood.memories, memory.thing) }
+  claim any memory in childhood.memories {
+    may_take(childhood.memories, childhood.homes[last_age - 1], memory.thing)
+  }
 
   (memories, home) = (childhood.memories, childhood.homes[last_age - 1])
   prove is_a_full_year(memories, home, last_age)
 
-  // A thing that's picked up in the last year isn't feared, and no fear begins that late.
+  // A thing that's picked up in the last year is in reach and isn't feared, and no fear begins that
+  // late.
   if memories.last() is some(last) and last.age == last_age { return }
 
   prove every memory in memories { memory.age < last_age }
@@ -80,7 +83,9 @@ pub proof fn something_found_is_not_feared(childhood: Childhood) {
 // Nobody fears these three things, and by now only two shelves are too high.
 proof fn something_harmless_is_used_up(past: [Memory], home: Home) {
   require has_nothing_to_pick_up(past, home, last_age)
-  claim is_found(past, :fiddle) or is_found(past, :seeds) or is_found(past, :letters)
+  claim may_take(past, home, :fiddle)
+    or may_take(past, home, :seeds)
+    or may_take(past, home, :letters)
 }
 
 // The table begins with the cures, in the notebook's order.

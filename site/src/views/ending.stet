@@ -24,7 +24,7 @@ pub view Farewell() {
       "Left on the kitchen table"
     </h2>
     <p id="calling">"I didn't want to wake you. I'm off to {calling(@memories)}."</p>
-    if keepsake(@memories) is some(thing) {
+    if keepsake(play.past) is some(thing) {
       <p id="keepsake">
         <ThingIcon thing={thing}/>
         "I've taken the {thing.label}. I hope that's all right. Thank you for everything that you left where I could reach it."
