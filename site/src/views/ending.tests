@@ -54,6 +54,13 @@ test "the child takes the toolbox from the top of the dresser only if there's so
   expect tab.has_text(css("#keepsake"), "I've taken the {taken}.")
 }
 
+test "a child who has met June has worked out who the other child was" {
+  (age, rest) = each([(7, ""), (1, " I hope I was worth Paris.")])
+  tab = open_game(game_after([(age, :shelve(:letters, :bed))]))
+  expect tab.texts(css("#postscript"))
+    == ["P.S. I've worked out who the other child was. She has your chin.{rest}"]
+}
+
 test "the keyboard can find out which thing was never found" {
   tab = open_game(game_after([]))
   expect tab.is_focused(css("#farewell-title"))
