@@ -77,4 +77,24 @@ test "a drawn childhood's note has all its worries, its two best interests and i
   expect keepsake(childhood) == welcome.first_where(thing => appearances.get(thing) == most)
 }
 
+test "the note asks who the other child was just if that's still a worry, and June never came" {
+  set_time_limit(120s)
+  var orders = Set<Bool>()
+  for seed in 0..1000 {
+    childhood = raised_by(moves_from(seed))
+    var model = Model {}
+    for home in childhood.homes { _ = model.live(home) }
+
+    is_open = model.worries().has(:other_child)
+    visit = model.made.find(:june_comes)
+    note = postscript(childhood.memories)
+    expect note.contains("you'll tell me who") == (is_open and visit is none)
+    expect note.contains("I've worked out who") == (is_open and visit is not none)
+    if is_open and visit is some(at) { orders.add(model.made[..at].has(:same_fiddle)) }
+  }
+
+  // In some of these she came after the question began, and in some before.
+  expect orders.size == 2
+}
+
 pub fn lingers_in(note: Str, worry: Worry) -> Bool { note.contains(what_lingers(worry)) }
