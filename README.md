@@ -99,7 +99,9 @@ nothing if none does. They name no thing.
 A riddle with no line isn't a promise that it can be solved. There may be too few years left to find
 both of its things, for one.
 
-After the last year there's no list, and the worries that are left are in the child's note.
+After the last year there's no list, and the worries that are left are in the child's note. If
+"Who is the other child?" is one of them and June has come, whether before or after it began, the
+note says that the child has worked it out. Her visit lifts no worry.
 
 ## The rules, and how they're checked
 

@@ -76,18 +76,20 @@ pub fn postscript(past: [Memory]) -> Text {
     return "Nothing is keeping me awake. I thought you'd like to know."
   }
 
-  worries.map(worry => "{what_lingers(worry)}").join(" ")
+  has_met_june = past.any(memory => memory.combination is some(:june_comes))
+  worries.map(worry => "{what_lingers(worry, has_met_june)}").join(" ")
 }
 
-table what_lingers(worry: Worry) -> Str {
-  :wolf        => "I still skip the fourth stair."
-  :sea         => "I've packed my boots, in case of the sea."
-  :fire        => "Please test the smoke alarm."
-  :loss        => "Ring me on Sundays, so I know you're breathing."
-  :sky         => "I still don't like to look straight up."
-  :babies      => "I found out who planted me, no thanks to you."
-  :other_child => "One day you'll tell me who the other child was."
-  :money       => "I'll send money when I can."
-  :silence     => "It isn't too late to write back."
-  :regret      => "I hope I was worth Paris."
+table what_lingers(worry: Worry, has_met_june: Bool) -> Str {
+  :wolf        | _     => "I still skip the fourth stair."
+  :sea         | _     => "I've packed my boots, in case of the sea."
+  :fire        | _     => "Please test the smoke alarm."
+  :loss        | _     => "Ring me on Sundays, so I know you're breathing."
+  :sky         | _     => "I still don't like to look straight up."
+  :babies      | _     => "I found out who planted me, no thanks to you."
+  :other_child | false => "One day you'll tell me who the other child was."
+  :other_child | true  => "I've worked out who the other child was. She has your chin."
+  :money       | _     => "I'll send money when I can."
+  :silence     | _     => "It isn't too late to write back."
+  :regret      | _     => "I hope I was worth Paris."
 }

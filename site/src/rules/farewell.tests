@@ -38,7 +38,10 @@ test "no calling or postscript names a thing, since it might not have been found
     for other in Interest.all { expect named_in(calling_for(one, other)).is_empty() }
   }
 
-  for worry in Worry.all { expect named_in(what_lingers(worry)).is_empty() }
+  has_met_june = each(false, true)
+  for worry in Worry.all {
+    expect named_in(what_lingers(worry, has_met_june)).is_empty()
+  }
 }
 
 test "a drawn childhood's note has all its worries, its two best interests and its dearest thing" (
@@ -97,4 +100,6 @@ test "the note asks who the other child was just if that's still a worry, and Ju
   expect orders.size == 2
 }
 
-pub fn lingers_in(note: Str, worry: Worry) -> Bool { note.contains(what_lingers(worry)) }
+pub fn lingers_in(note: Str, worry: Worry) -> Bool {
+  [false, true].any(has_met_june => note.contains(what_lingers(worry, has_met_june)))
+}
