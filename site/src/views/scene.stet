@@ -6,11 +6,10 @@ import ../art/snapshot { QuietSnapshot, Snapshot }
 import ../captions { capitalized }
 import ../play
 import ../rules/combinations { Combination, Outcome }
-import ../rules/curiosity { wants }
 import ../rules/growth { Age, height_at }
 import ../rules/memory { Memory, found_at, found_before }
 import ../rules/prose { Piece }
-import ../rules/things { Thing }
+import ../rules/quiet { quiet_story, why_quiet }
 
 pub view Scene(age: Age) {
   live memories = play.past.memories_at(age)
@@ -116,14 +115,7 @@ view QuietYear(age: Age) {
     <figure><QuietSnapshot age={age} look={play.look}/></figure>
     <div class="words">
       <h3>"A quiet year"</h3>
-      <p class="passage">
-        if Thing.all.any(thing => wants(@earlier, age, thing)) {
-          "Everything I wanted was somewhere above me. "
-        } else {
-          "There was nothing in the house that I wanted. "
-        }
-        "I watched the dust go round in the sun, and concentrated on growing."
-      </p>
+      <p class="passage">{quiet_story(why_quiet(@earlier, age))}</p>
     </div>
   </article>
 }

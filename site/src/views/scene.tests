@@ -65,6 +65,9 @@ test "a year with nothing in reach still has a scene" {
   expect tab.texts(css("#eyeing")) == ["Nothing that's in reach"]
   tab.click("Let the year go by")
   expect tab.is_visible("A quiet year") and tab.is_disabled("Younger")
+  expect tab.texts(css(".passage")) == [
+    "Everything I wanted was somewhere above me. I watched the dust go round in the sun, and concentrated on growing.",
+  ]
 }
 
 test "a quiet year in which everything was within reach doesn't remember things as too high" {
