@@ -153,11 +153,15 @@ game. At the next save, the old text is set aside in the browser's storage, unde
 - **The tables are taken as given:** the child's heights, the shelves, the interest that each thing
   feeds, and each combination's things, ages and order. The rulebook has its own copy only of what
   each fear is of and what lifts each worry. A test compares the tables with a record of them.
-- **The prose is only tested.** That every mention is marked is checked by searching all of it for a
-  list of words that would give each thing away, so a mention in other words would get past. That
-  the right story is told, and when it brings in a second thing, are tested too. Working out a
-  childhood is proved not to panic, unless a mark names a thing that doesn't exist, and a test reads
-  every mark.
+- **The prose is only tested, and read.** That every mention is marked is checked by searching all
+  of it for a list of words that would give each thing away. No list can know every word, so any new
+  or changed story, echo, sequel or quiet year fails a test until it's recorded, in
+  site/src/rules/proofread.txt, as having been read for mentions. The test names the passage and
+  prints its line. It can't tell how well a passage was read, so a mention in other words gets past
+  if the reader misses it. Headings and the note aren't in the record.
+- That the right story is told, and when it brings in a second thing, are only tested too. Working
+  out a childhood is proved not to panic, unless a mark names a thing that doesn't exist, and a test
+  reads every mark.
 - **Everything that's drawn or clicked is only tested:** that the page passes the rules the right
   values and shows their answers, the lines of reach, the marks, the notebook and its order, the
   pictures, what's said of each thing and of a quiet year, dragging, saving, and two tabs at once.

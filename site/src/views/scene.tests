@@ -1,6 +1,7 @@
 import test_tabs { css, open_tab }
 import ../rules/childhood { moves_from, raised_in }
 import ../rules/game { Game, game_after }
+import ../rules/prose { plain_text }
 import ../rules/things { Thing }
 import ./house { pass_years, shelve }
 import ./notebook { open_game }
@@ -55,6 +56,17 @@ test "two discoveries make a fear, and an echo brings in only what's known" {
   expect tab.texts(css("#prospect")) == ["Found at 3. Too frightening to touch."]
   tab.click("Paintbox")
   expect tab.texts(css("#prospect")) == ["Found at 4. It will mean something new at 8."]
+}
+
+// Words that a view added would be missing from the record of what has been read for mentions.
+test "a scene's passages are its memories' own words, and no others" {
+  game = game_after([])
+  age = each(2, 4, 9, 14)
+  tab = open_game(game)
+  tab.click("Age {age}")
+  told = raised_in(game.years).memories_at(age).flat_map(memory => [memory.story, memory.sequel])
+  expect tab.texts(css(".passage"))
+    == told.filter(passage => not passage.is_empty()).map(plain_text)
 }
 
 test "a year with nothing in reach still has a scene" {
