@@ -13,28 +13,6 @@ been tried only in Chromium.
     stet test           # runs the tests
     stet prove          # proves the claims
 
-## Open questions for the owner
-
-The brief doesn't settle these, and the claims allow them. The counts are from 1,000 games of random
-moves. A change to any of the first four would alter what some saved games show.
-
-1. **Should the child take from home only what they can reach?** They may take a thing that was put
-   too high in the last year, and then thank you for what you left within reach (about 30 games).
-   They could take the dearest thing that's in reach instead.
-2. **Should a worry begin when it's too late to lift?** "Who is the other child?" can begin at 18
-   (31 games), though every other worry begins by 17.
-3. **Should June's visit answer that question?** She can stay for three weeks, and the note still
-   asks who the other child was (16 games).
-4. **Do the stool and the stepladder have to be found?** Here they're furniture, so a memory's
-   picture shows them even if the child has never climbed them.
-5. **Should the notebook say when a worry can no longer lift?** Once a teenager has used up both of
-   its things, no move will help, but the riddle still shows (73 games, in the last year).
-6. **Should a saved childhood be safe from a later change to the rules?** Only the arrangements are
-   saved. A test notices such a change, but only saving the memories too would undo its effect.
-7. **Should a save outlast a browser that's killed?** Stet's guide says that ordinary storage can
-   then lose its last minute. Its `:unsent` area doesn't, but today's saves would have to be moved
-   there, where an older version of the page wouldn't find them.
-
 ## Playing
 
 - Drag a thing to a shelf, or click it and then click a free shelf. Tab and Enter work too, and
@@ -43,7 +21,9 @@ moves. A change to any of the first four would alter what some saved games show.
 - Carry the stool or the stepladder to a room to raise the line there.
 - The things that sparkle are the ones that the child will go for. When you're ready, let the year
   go by.
-- A mark on the doorframe opens its year at any time. The game is saved in the browser.
+- A mark on the doorframe opens its year at any time. The game is saved in the browser, and a
+  browser that's killed may lose its last minute.
+- Only the arrangements are saved, so no later version may change the memories that they give.
 - Tabs share one game. If another tab has changed it since you looked, or since you were asked about
   starting again, your step is refused. The page says so, and shows the game as it now is.
 
@@ -53,6 +33,8 @@ The brief leaves these open, so they're this page's choices.
 
 - A child reaches 1.2 times their height. The stool adds 30 cm from the age of two, and the
   stepladder 60 cm from seven. Each helps only in its own room, and they don't stack.
+- The stool and the stepladder are part of the room, and needn't be found. A memory's picture may
+  show them before they've been climbed.
 - There are four stages: 1 to 3, 4 to 7, 8 to 12, and 13 to 18. A thing is investigated at most once
   in each. There's time for two things a year from 4 to 12, and otherwise one.
 - An interest's strength is 1 for each memory that fed it, and 2 for each combination that did.
@@ -98,6 +80,8 @@ nothing if none does. They name no thing.
 
 A riddle with no line isn't a promise that it can be solved. There may be too few years left to find
 both of its things, for one.
+
+A worry may begin too late to lift, even at 18. The note carries it.
 
 After the last year there's no list, and the worries that are left are in the child's note. If
 "Who is the other child?" is one of them and June has come, whether before or after it began, the
@@ -165,7 +149,7 @@ game. At the next save, the old text is set aside in the browser's storage, unde
 - **Everything that's drawn or clicked is only tested:** that the page passes the rules the right
   values and shows their answers, the lines of reach, the marks, the notebook and its order, the
   pictures, what's said of each thing and of a quiet year, dragging, saving, and two tabs at once.
-  So is the rest of what the note says, including which thing is the dearest.
+  So is the rest of what the note says, including which thing is the dearest, and June.
 
 ### The model and the record
 
@@ -173,9 +157,9 @@ site/src/rules/model.tests is a second, plain child, written from this README. D
 compared with it year by year, and so are 200 fixed ones that between them make every combination.
 It also checks the note, and what the notebook, the sparkles and the scenes show in 36 games.
 
-Only your arrangements are saved, and the childhood is worked out from them. So a later version that
-changes how the child behaves would retell a saved childhood differently. A test compares 200
-childhoods with a record of them, so that this would be noticed.
+A saved childhood is worked out afresh from its arrangements, so a change to how the child behaves
+would retell it. That no version does so is only tested, by comparing 200 childhoods with a record
+of what was picked up and combined in them.
 
 ## The code
 
