@@ -82,6 +82,7 @@ proof fn no_two_things_are_level(home: Home) {
     every b: Thing { a == b or home.shelf_of(a).height != home.shelf_of(b).height }
   }
 
+  // Things are on different shelves, and every shelf has its own height.
   prove every a: Shelf {
     every b: Shelf { a == b or a.height != b.height }
   }

@@ -1,7 +1,5 @@
 // What the parent is told about a worry, for the year that's being arranged.
-import ./childhood {
-  Childhood, a_thing_lifts_the_first_worry_that_it_can, a_year_on, one_more_year, raised_in,
-}
+import ./childhood { Childhood, a_year_on, one_more_year, raised_in }
 import ./combinations { cure_for, makes_frightening }
 import ./curiosity { is_done_with }
 import ./game { Game }
@@ -10,8 +8,8 @@ import ./house { Home }
 import ./memory { Memory }
 import ./mind { is_afraid_of, is_settled, open_worries }
 import ./rulebook {
-  came_to, fear_of, may_pick_up, stage_of, is_a_fear, is_feared, is_stalled, is_used_up, is_worried,
-  remedy_for,
+  came_to, fear_of, is_a_fear, is_feared, is_stalled, is_used_up, is_worried, may_pick_up,
+  remedy_for, stage_of,
 }
 import ./worries { Worry }
 
@@ -113,12 +111,7 @@ fn years_on(childhood: Childhood, homes: [Home]) -> Childhood {
   claim result.homes == childhood.homes + homes and grows_into(childhood, result)
 
   var older = copy childhood
-  for i, home in homes {
-    invariant older.homes == childhood.homes + homes[..i] and grows_into(childhood, older)
-
-    older.live_a_year(home)
-  }
-
+  for home in homes { older.live_a_year(home) }
   older
 }
 
@@ -157,8 +150,6 @@ proof fn no_worry_lifts_early(before: Childhood, after: Childhood, worry: Worry)
 
   if not is_worried(before.memories, worry) { return }
   at = after.memories.find_where(memory => came_to(memory, :settles(worry))) else return
-  prove at >= before.memories.size
-  a_thing_lifts_the_first_worry_that_it_can(after, at, worry)
 
   // The thing that lifted it was one that the child was willing to pick up.
   (past, memory) = (after.memories[..at], after.memories[at])

@@ -75,8 +75,6 @@ pub proof fn something_may_be_taken(childhood: Childhood) {
   // late.
   if memories.last() is some(last) and last.age == last_age { return }
 
-  prove every memory in memories { memory.age < last_age }
-  prove memories.filter(memory => memory.age <= last_age) == memories
   something_harmless_is_used_up(memories, home)
 }
 
