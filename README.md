@@ -78,8 +78,8 @@ nothing if none does. They name no thing.
 4. "Another worry has to lift first.", if as the year begins the child fears either of a question's
    two things, or both of a fear's.
 
-A riddle with no line isn't a promise that it can be solved. There may be too few years left to find
-both of its things, for one.
+A riddle with no line isn't a promise that it can be solved. The child may go on preferring other
+things until the years run out.
 
 A worry may begin too late to lift, even at 18. The note carries it.
 
@@ -139,8 +139,8 @@ game. At the next save, the old text is set aside in the browser's storage, unde
   each fear is of and what lifts each worry. A test compares the tables with a record of them.
 - **The prose is only tested, and read.** That every mention is marked is checked by searching all
   of it for a list of words that would give each thing away. No list can know every word, so any new
-  or changed story, echo, sequel or quiet year fails a test until it's recorded, in
-  site/src/rules/proofread.txt, as having been read for mentions. The test names the passage and
+  or changed passage of a memory's prose, even a quiet year's, fails a test until it's recorded in
+  site/src/rules/proofread.txt as having been read for mentions. The test names the passage and
   prints its line. It can't tell how well a passage was read, so a mention in other words gets past
   if the reader misses it. Headings and the note aren't in the record.
 - That the right story is told, and when it brings in a second thing, are only tested too. Working
@@ -149,7 +149,8 @@ game. At the next save, the old text is set aside in the browser's storage, unde
 - **Everything that's drawn or clicked is only tested:** that the page passes the rules the right
   values and shows their answers, the lines of reach, the marks, the notebook and its order, the
   pictures, what's said of each thing and of a quiet year, dragging, saving, and two tabs at once.
-  So is the rest of what the note says, including which thing is the dearest, and June.
+  So is the rest of what the note says, including which thing is the dearest, and whether the child
+  has worked out who the other child was.
 
 ### The model and the record
 
@@ -158,8 +159,8 @@ compared with it year by year, and so are 200 fixed ones that between them make 
 It also checks the note, and what the notebook, the sparkles and the scenes show in 36 games.
 
 A saved childhood is worked out afresh from its arrangements, so a change to how the child behaves
-would retell it. That no version does so is only tested, by comparing 200 childhoods with a record
-of what was picked up and combined in them.
+would retell it. The rule against that is only tested, by comparing 200 childhoods with a record of
+what was picked up and combined in them.
 
 ## The code
 
