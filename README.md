@@ -23,9 +23,31 @@ been tried only in Chromium.
   go by.
 - A mark on the doorframe opens its year at any time. The game is saved in the browser, and a
   browser that's killed may lose its last minute.
-- Only the arrangements are saved, so no later version may change the memories that they give.
-- Tabs share one game. If another tab has changed it since you looked, or since you were asked about
-  starting again, your step is refused. The page says so, and shows the game as it now is.
+- Only the arrangements are saved. A later version may reword a passage, but never change what was
+  picked up or combined.
+- Tabs share the hallway, and which childhood is open. If another tab has changed either since you
+  looked, or since you were asked about painting over, your step is refused. The page says so, and
+  shows the game as it now is.
+
+## The hallway
+
+- The page keeps up to twelve childhoods, numbered from 1 as they're begun. A number is never
+  reused. One is open, and each keeps its own name, look and half-arranged year.
+- "Hallway" shows their doorframes in order, and choosing one opens it. "Start another childhood"
+  adds a new one and opens it, without asking. With twelve kept, adding one in any way is refused.
+- Only "Paint over" removes one, and it asks first. If that was the open one, the highest-numbered
+  opens, or a new one if none is left.
+- "Do this year differently", in the scene at 7, adds and opens a copy with the same name, look and
+  first six years. The house is as it was arranged for 7, with those moves spent.
+- A copy *parts* from the childhood that it was copied from in the first year that both have lived
+  in which the things picked up, their order or their combinations differ. The hallway says when
+  that was, or that it hasn't happened, for as long as the original is kept.
+- The scrapbook has each combination from the years gone by in the childhoods that are kept, and
+  each calling from their notes. Choosing one opens the lowest-numbered childhood that has it, at
+  that scene or the note. The blanks all come last, so that their places give nothing away.
+- A save from before the hallway opens as No. 1.
+- If a saved childhood can't be read, the page says so, sets its text aside, and treats it as
+  painted over. The others stay.
 
 ## How the child behaves
 
@@ -76,7 +98,7 @@ nothing if none does. They name no thing.
 3. "Not before 13.", if the child is too young or it's stalled. The age is the worry's own or, if
    it's stalled, the later of that and the first age of the next stage.
 4. "Another worry has to lift first.", if as the year begins the child fears either of a question's
-   two things, or both of a fear's.
+   two things, or both of a fear's. This line stays even if that other worry is too late to lift.
 
 A riddle with no line isn't a promise that it can be solved. The child may go on preferring other
 things until the years run out.
