@@ -1,0 +1,123 @@
+// The childhoods that are kept, and which of them is open.
+import json { Json }
+import ../art/child { Look }
+import ./game { Game }
+
+pub const most_kept = 12
+
+// All that the parent has chosen for one child. The childhood follows from it.
+pub data Upbringing { name: Text, look: Look, game: Game }
+pub Upbringing is Json
+
+pub fn Upbringing.new() -> Upbringing { Upbringing { name: "", look: :mop, game: Game() } }
+
+pub type Number = Int where it >= 1
+
+pub data Kept { number: Number, upbringing: Upbringing }
+pub Kept is Json
+
+// `begun` counts every childhood that there has been, even those that have been painted over.
+pub type Hallway { pub readonly begun: Int, pub readonly open: Int, pub readonly kept: List<Kept> }
+  claim @kept.size <= most_kept
+  claim any one in @kept { one.number == @open }
+  claim every one in @kept { one.number <= @begun }
+  // allow(slow-guard): there are twelve at most.
+  claim every i, later in @kept {
+    every earlier in @kept[..i] { earlier.number < later.number }
+  }
+  // A number is never reused.
+  claim every method {
+    @begun >= old @begun
+      and every one in @kept { one.number > old @begun or (old self).has(one.number) }
+  }
+  // Nothing changes a childhood but playing it, and nothing removes one but painting over it.
+  claim every method except [change_open, paint_over] {
+    every one in old @kept { @kept.has(one) }
+  }
+
+pub Hallway is Json
+
+pub fn Hallway.new(first: Upbringing = Upbringing()) -> Hallway {
+  claim result.open == 1 and result.kept == [Kept { number: 1, upbringing: first }]
+
+  Hallway { begun: 1, open: 1, kept: [Kept { number: 1, upbringing: first }] }
+}
+
+pub fn Hallway.has(self, number: Int) -> Bool { @kept.any(one => one.number == number) }
+
+pub fn Hallway.is_full(self) -> Bool { @kept.size == most_kept }
+
+fn Hallway.place_of_open(self) -> Int {
+  @kept.find_where(one => one.number == @open) else panic("the open childhood is kept")
+}
+
+pub fn Hallway.opened(self) -> read Upbringing {
+  claim any one in @kept { one.number == @open and one.upbringing == result }
+
+  @kept[@place_of_open()].upbringing
+}
+
+pub fn Hallway.change_open(edit self, change: pure fn(edit Upbringing)) {
+  claim @open == old @open and @kept.size == old @kept.size
+  claim every i, one in old @kept {
+    if one.number == @open {
+      @kept[i] == Kept { ..one, upbringing: @kept[i].upbringing }
+    } else {
+      @kept[i] == one
+    }
+  }
+
+  place = @place_of_open()
+  change(edit @kept[place].upbringing)
+}
+
+pub fn Hallway.choose(edit self, number: Int) {
+  claim @kept == old @kept and @open == if @has(number) { number } else { old @open }
+
+  if @has(number) { @open = number }
+}
+
+// Returns false if the hallway is full.
+pub fn Hallway.start_another(edit self) -> Bool {
+  claim result == (old @kept.size < 12)
+  claim if result {
+    @open == old @begun + 1
+      and @kept == old @kept + [Kept { number: @open, upbringing: Upbringing() }]
+  } else {
+    identical(self, old self)
+  }
+
+  @add(Upbringing())
+}
+
+fn Hallway.add(edit self, upbringing: Upbringing) -> Bool {
+  if @is_full() { return false }
+  @begun += 1
+  @open = @begun
+  @kept.push(Kept { number: @begun, upbringing })
+  true
+}
+
+pub fn Hallway.paint_over(edit self, number: Int) {
+  spec others = (old @kept).filter(one => one.number != number)
+
+  claim if others.is_empty() {
+    @open == old @begun + 1 and @kept == [Kept { number: @open, upbringing: Upbringing() }]
+  } else {
+    @kept == others
+  }
+
+  claim if number == old @open {
+    every one in @kept { one.number <= @open }
+  } else {
+    @open == old @open
+  }
+
+  @kept.retain(one => one.number != number)
+  if @kept.is_empty() {
+    @begun += 1
+    @kept.push(Kept { number: @begun, upbringing: Upbringing() })
+  }
+
+  if number == @open { @open = @kept[@kept.size - 1].number }
+}

@@ -1,0 +1,59 @@
+pub fn numbers_in(hallway: Hallway) -> List<Int> { hallway.kept.map(one => Int(one.number)) }
+
+// Each child has lived one year more than the last, and the last is open.
+pub fn hallway_of(names: [Str]) -> Hallway {
+  var hallway = Hallway()
+  for i, name in names {
+    if i > 0 { expect hallway.start_another() }
+    hallway.change_open(open => {
+      open.name = name
+      for _ in 0..=i { open.game.pass_a_year() }
+    })
+  }
+
+  hallway
+}
+
+test "each childhood keeps its own name and years" {
+  var hallway = hallway_of(["Ada", "Bo", "Cy"])
+  hallway.choose(2)
+  hallway.change_open(open => open.name = "Bea")
+  expect hallway.kept.map(one => "{one.upbringing.name} at {one.upbringing.game.age()}")
+    == ["Ada at 2", "Bea at 3", "Cy at 4"]
+}
+
+test "a thirteenth childhood is refused until one is painted over, whose number isn't reused" {
+  var hallway = Hallway()
+  for _ in 0..11 { expect hallway.start_another() }
+
+  expect not hallway.start_another() and hallway.open == 12
+  hallway.paint_over(12)
+  expect hallway.start_another() and hallway.open == 13
+}
+
+test "painting over the open childhood opens the highest, and over another leaves it open" {
+  (painted, open) = each([(1, 3), (2, 1), (3, 1)])
+  var hallway = hallway_of(["Ada", "Bo", "Cy"])
+  hallway.choose(1)
+  hallway.paint_over(painted)
+  expect hallway.open == open and numbers_in(hallway) == [1, 2, 3].filter(n => n != painted)
+}
+
+test "painting over the only childhood begins another" {
+  var hallway = hallway_of(["Ada"])
+  hallway.paint_over(1)
+  expect numbers_in(hallway) == [2] and hallway.opened() == Upbringing()
+}
+
+test "a saved hallway reads back, unless its numbers are wrong" {
+  hallway = hallway_of(["Ada", "Bo"])
+  saved = json.encode(hallway)
+  expect json.try_decode<Hallway>(saved) == hallway
+  (right, wrong) = each([
+    (`"open":2`, `"open":3`),
+    (`"begun":2`, `"begun":1`),
+    (`"number":1`, `"number":2`),
+    (`"number":1`, `"number":0`),
+  ])
+  expect json.try_decode<Hallway>(saved.replace(right, wrong)) is none
+}
