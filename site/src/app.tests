@@ -1,7 +1,9 @@
+import json
 import test_tabs { BrowserTab, css, open_blank_tab, open_tab }
 import ./captions { forecast_line }
 import ./rules/childhood { moves_from }
 import ./rules/game { Game, game_after, save_of }
+import ./rules/hallway { Hallway }
 import ./rules/house as plan { Home, Move }
 import ./rules/model { Event, Model }
 import ./rules/things { Thing }
@@ -58,6 +60,10 @@ fn carry_out(tab: BrowserTab, deed: Deed) {
   }
 }
 
+fn hallway_save_of(years: [List<Move>]) -> Text {
+  json.encode(Hallway()).replace(json.encode(Game()), save_of(years))
+}
+
 // A tab that the browser has frozen doesn't hear what the others save.
 test "a tab changes the save only if it's showing it, and otherwise catches up" {
   set_time_limit(120s)
@@ -65,17 +71,17 @@ test "a tab changes the save only if it's showing it, and otherwise catches up" 
   tab = open_tab("/")
   if deed == :paint_over { pass_years(tab, 1) }
   shelve(tab, "Fiddle", "bed")
-  shown = tab.stored(:local, "childhood") else panic("a move is saved")
+  shown = tab.stored(:local, "hallway") else panic("a move is saved")
   (saved, heading) = each([
     (shown, ""),
     (shown.replace(`"name":""`, `"name":"Bo"`), "Bo at"),
-    ("\{\"game\":{save_of([[:carry(:stool, :study)], [], [], []])}}", "Wren at 5"),
+    (hallway_save_of([[:carry(:stool, :study)], [], [], []]), "Wren at 5"),
   ])
 
-  tab.store(:local, "childhood", saved, is_heard: false)
+  tab.store(:local, "hallway", saved, is_heard: false)
   carry_out(tab, deed)
   is_behind = saved != shown
-  expect (tab.stored(:local, "childhood") == saved) == is_behind
+  expect (tab.stored(:local, "hallway") == saved) == is_behind
   expect tab.count(css(".toast"), showing: "another tab") == Int(is_behind)
   if is_behind {
     expect tab.has_text(css(".year h2"), heading) and tab.count(css(".scene")) == 0
@@ -86,7 +92,7 @@ const lost_notice = "The saved childhood couldn't be read, so this is a new one.
 
 test "a damaged save gives a new game, and says so" {
   tab = open_blank_tab()
-  tab.store(:local, "childhood", `{"game":{"years":7}}`)
+  tab.store(:local, each("childhood", "hallway"), `{"game":{"years":7}}`)
   tab.visit("/")
   expect tab.is_visible(lost_notice)
   pass_years(tab, 1)
@@ -96,7 +102,7 @@ test "a damaged save gives a new game, and says so" {
 test "a tab that's open when the save is damaged keeps its game, and reports no loss" {
   tab = open_tab("/")
   pass_years(tab, 2)
-  tab.store(:local, "childhood", `{"game":{"years":7}}`)
+  tab.store(:local, "hallway", `{"game":{"years":7}}`)
   expect tab.is_visible("Wren at 3") and not tab.is_visible(lost_notice)
 }
 
@@ -127,6 +133,21 @@ test "a real save loads, and however it's damaged, the player is told and its te
   expect tab.attribute("Age 1", "data-tip")
     == if is_whole { "75 cm: old letters" } else { "75 cm: toolbox" }
   expect (tab.stored(:local, "childhood.unread") == saved) == not is_whole
+}
+
+test "a tab that still has the old page open can't save over the hallway" {
+  tab = open_tab("/")
+  pass_years(tab, 2)
+  tab.store(:local, "childhood", real_save)
+  tab.reload()
+  expect tab.is_visible("Wren at 3")
+}
+
+test "the first step is refused if the old page has saved something since" {
+  tab = open_tab("/")
+  tab.store(:local, "childhood", real_save, is_heard: false)
+  tab.click("Let the year go by")
+  expect tab.is_visible("Ada at 2") and tab.count(css(".toast"), showing: "another tab") == 1
 }
 
 test "a save that moved four things in a year gives a new game, and is set aside" {

@@ -7,16 +7,29 @@ import ./art/child { Look }
 import ./rules/childhood { raised_in }
 import ./rules/game { Game }
 import ./rules/growth { Age }
+import ./rules/hallway as hallway_rules { Hallway, Upbringing }
 import ./rules/house { Movable, Move }
 
 pub const default_name = "Wren"
 
+// What the page saved before it had a hallway.
 data Saved { game: Game = Game(), name: Text = "", look: Look = :mop }
 Saved is Json
 
-live store = storage.slot("childhood", Saved {}, on.outside_change: let_go())
+live old_store = storage.slot("childhood", Saved {}, on.outside_change: let_go())
 
-pub live current = @store.value.game
+live first_hallway = Hallway(first: upbringing_in(@old_store.value))
+
+// This has a key of its own, or a tab that still has the old page open would save over it.
+live store = storage.slot("hallway", @first_hallway, on.outside_change: let_go())
+
+fn upbringing_in(saved: Saved) -> Upbringing {
+  Upbringing { name: saved.name, look: saved.look, game: saved.game }
+}
+
+pub live hallway = @store.value
+
+pub live current = @hallway.opened().game
 pub live home = @current.home
 pub live age = @current.age()
 pub live is_over = @current.is_over()
@@ -27,8 +40,8 @@ pub live past = raised_in(@years)
 // What the year would bring if it went by now.
 pub live coming = @past.next_year(@home)
 
-pub live look = @store.value.look
-pub live typed_name = @store.value.name
+pub live look = @hallway.opened().look
+pub live typed_name = @hallway.opened().name
 pub live name: Text = if @typed_name.is_blank() { default_name } else { @typed_name.trim() }
 
 // What the parent has picked up. It stays on its shelf until it's put somewhere else.
@@ -39,7 +52,7 @@ pub var scene: Age? = none
 
 // A tab that was already open keeps its game, so it has no loss to report.
 task report_an_unreadable_save {
-  run while @store.is_unreadable and @store.found is none
+  run while @store.found is none and (@store.is_unreadable or @old_store.is_unreadable)
 
   toasts.show(
     "The saved childhood couldn't be read, so this is a new one.",
@@ -50,7 +63,8 @@ task report_an_unreadable_save {
 
 // Every change to the save goes through here. The parent decided on it while looking at `seen`, so
 // it's refused if another tab has saved something else since then.
-fn change(seen: Saved, make_change: pure fn(edit Saved)) -> ignorable Bool {
+fn change(seen: Hallway, make_change: pure fn(edit Hallway)) -> ignorable Bool {
+  if @store.found is none { catch_up_with_the_old_save() }
   is_made = @store.change(saved => {
     if saved != seen { return false }
     make_change(edit saved)
@@ -64,9 +78,20 @@ fn change(seen: Saved, make_change: pure fn(edit Saved)) -> ignorable Bool {
   is_made
 }
 
-pub fn set_name(text: Str) { change(@store.value, saved => saved.name = text) }
+fn catch_up_with_the_old_save() {
+  @old_store.read_again()
+  if @old_store.is_unreadable {
+    _ = Storage.set(:local, "childhood.unread", Storage.get(:local, "childhood"))
+  }
+}
 
-pub fn set_look(chosen: Look) { change(@store.value, saved => saved.look = chosen) }
+fn change_open(make_change: pure fn(edit Upbringing)) -> ignorable Bool {
+  change(@hallway, saved => saved.change_open(make_change))
+}
+
+pub fn set_name(text: Str) { change_open(open => open.name = text) }
+
+pub fn set_look(chosen: Look) { change_open(open => open.look = chosen) }
 
 pub fn pick_up(movable: Movable) { @held = movable }
 
@@ -75,7 +100,7 @@ pub fn put_down() { @held = none }
 pub fn rearrange(move: Move) {
   put_down()
   if @current.allows(move) {
-    change(@store.value, saved => { _ = saved.game.rearrange(move) })
+    change_open(open => { _ = open.game.rearrange(move) })
   } else {
     toasts.show("You can move only three things a year. Put one back to move another.")
   }
@@ -83,12 +108,12 @@ pub fn rearrange(move: Move) {
 
 pub fn put_everything_back() {
   put_down()
-  change(@store.value, saved => saved.game.put_everything_back())
+  change_open(open => open.game.put_everything_back())
 }
 
 pub fn pass_a_year() {
   put_down()
-  if change(@store.value, saved => saved.game.pass_a_year()) { open_scene(@years.size) }
+  if change_open(open => open.game.pass_a_year()) { open_scene(@years.size) }
 }
 
 pub fn open_scene(year: Int) {
@@ -106,7 +131,7 @@ fn let_go() {
 pub action start_again() {
   skip if running
 
-  asked_about = @store.value
+  asked_about = @hallway
   is_sure = await dialog.confirm(
     "Paint over the doorframe?",
     detail: "{@name}'s childhood will be gone for good.",
@@ -116,5 +141,5 @@ pub action start_again() {
   )
   if not is_sure { return }
   let_go()
-  change(asked_about, saved => saved = Saved {})
+  change(asked_about, saved => saved.paint_over(saved.open))
 }
