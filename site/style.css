@@ -64,6 +64,7 @@ body,
 .layout {
   display: grid;
   grid-template:
+    "door house hall" auto
     "door house year" auto
     "door house mind" 1fr
     / clamp(10rem, 16vw, 30dvh) minmax(0, max(36rem, 107dvh)) clamp(18rem, 23vw, 25rem);
@@ -91,6 +92,7 @@ body,
   .layout {
     grid-template:
       "house house" auto
+      "door hall" auto
       "door year" auto
       "door mind" 1fr
       / 13rem minmax(0, 34rem);
@@ -101,7 +103,7 @@ body,
 
 @media (max-width: 40rem) {
   .layout {
-    grid-template: "year" "house" "mind" "door" / minmax(0, 28rem);
+    grid-template: "hall" "year" "house" "mind" "door" / minmax(0, 28rem);
     padding-inline: 0.75rem;
   }
 }

@@ -6,6 +6,7 @@ import ./play
 import ./views/carrying { Carried }
 import ./views/doorframe { Doorframe }
 import ./views/ending { Farewell }
+import ./views/hallway { HallwayDoor, HallwayView }
 import ./views/house { House }
 import ./views/notebook { Notebook }
 import ./views/scene { Scene }
@@ -15,11 +16,13 @@ view Page() {
   <div class="light" on.keydown.escape={play.put_down()}>
     <main class="layout">
       <House/>
+      <HallwayDoor/>
       if play.is_over { <Farewell/> } else { <Year/> }
       if not play.past.homes.is_empty() { <Notebook/> }
       <Doorframe/>
     </main>
     if play.scene is some(age) { <Scene age={age}/> }
+    if play.is_in_hallway { <HallwayView/> }
     <Carried/>
     <Wallpapers/>
     <dialog.ConfirmDialog/>

@@ -3,11 +3,12 @@ import test_tabs { BrowserTab, css, open_blank_tab, open_tab }
 import ./captions { forecast_line }
 import ./rules/childhood { moves_from }
 import ./rules/game { Game, game_after, save_of }
-import ./rules/hallway { Hallway }
+import ./rules/hallway as hallway_rules { Hallway }
 import ./rules/house as plan { Home, Move }
 import ./rules/model { Event, Model }
 import ./rules/things { Thing }
 import ./rules/vocabulary { named_in }
+import ./views/hallway { open_childhood, paint_over, start_another }
 import ./views/house { pass_years, shelve }
 import ./views/notebook { listed, open_game }
 
@@ -26,7 +27,6 @@ test "an open scene closes when another tab starts again" {
   (one, other) = (open_tab("/"), open_tab("/"))
   one.click("Let the year go by")
   other.click("Start another childhood")
-  other.click("Paint over it")
   expect one.count(css(".scene")) == 0 and one.is_visible("Wren at 1")
 }
 
@@ -34,17 +34,18 @@ test "agreeing to paint over one childhood doesn't erase the one that has replac
   (one, other) = (open_tab("/"), open_tab("/"))
   one.type("Your child's name", "Ada")
   pass_years(one, 1)
-  one.click("Start another childhood")
-  other.click("Start another childhood")
-  other.click("Paint over it")
+  one.click("Hallway")
+  one.click("Paint over No. 1")
+  paint_over(other, 1)
   other.type("Your child's name", "Bo")
   pass_years(other, 2)
   expect one.has_text(css(".confirm"), "Ada's childhood will be gone for good.")
   one.click("Paint over it")
+  one.click("Back to the house")
   expect one.is_visible("Bo at 3") and other.is_visible("Bo at 3")
 }
 
-type Deed = name | look | move | put_back | pass_a_year | paint_over
+type Deed = name | look | move | put_back | pass_a_year | paint_over | start_another | choose
 
 fn carry_out(tab: BrowserTab, deed: Deed) {
   match deed {
@@ -53,10 +54,9 @@ fn carry_out(tab: BrowserTab, deed: Deed) {
     :move => shelve(tab, "Clock", "armchair")
     :put_back => tab.click("Put everything back")
     :pass_a_year => tab.click("Let the year go by")
-    :paint_over => {
-      tab.click("Start another childhood")
-      tab.click("Paint over it")
-    }
+    :paint_over => paint_over(tab, 1)
+    :start_another => start_another(tab)
+    :choose => open_childhood(tab, 1)
   }
 }
 
@@ -70,6 +70,7 @@ test "a tab changes the save only if it's showing it, and otherwise catches up" 
   deed = each(Deed.all)
   tab = open_tab("/")
   if deed == :paint_over { pass_years(tab, 1) }
+  if deed == :choose { start_another(tab) }
   shelve(tab, "Fiddle", "bed")
   shown = tab.stored(:local, "hallway") else panic("a move is saved")
   (saved, heading) = each([

@@ -7,7 +7,7 @@ import ./art/child { Look }
 import ./rules/childhood { raised_in }
 import ./rules/game { Game }
 import ./rules/growth { Age }
-import ./rules/hallway as hallway_rules { Hallway, Upbringing }
+import ./rules/hallway as hallway_rules { Hallway, Kept, Upbringing }
 import ./rules/house { Movable, Move }
 
 pub const default_name = "Wren"
@@ -42,13 +42,25 @@ pub live coming = @past.next_year(@home)
 
 pub live look = @hallway.opened().look
 pub live typed_name = @hallway.opened().name
-pub live name: Text = if @typed_name.is_blank() { default_name } else { @typed_name.trim() }
+pub live name = name_of(@hallway.opened())
+
+pub fn name_of(child: Upbringing) -> Text {
+  if child.name.is_blank() { default_name } else { child.name.trim() }
+}
 
 // What the parent has picked up. It stays on its shelf until it's put somewhere else.
 pub var held: Movable? = none
 
 // The year whose memories are open.
 pub var scene: Age? = none
+
+pub var is_in_hallway = false
+
+pub live is_covered = @scene is not none or @is_in_hallway
+
+// The control that opens a childhood usually goes with it, so that childhood's heading takes the
+// focus. On a phone, that also brings it into view.
+pub var is_arriving = false
 
 // A tab that was already open keeps its game, so it has no loss to report.
 task report_an_unreadable_save {
@@ -128,18 +140,53 @@ fn let_go() {
   close_scene()
 }
 
-pub action start_again() {
+pub fn enter_hallway() {
+  put_down()
+  @is_in_hallway = true
+}
+
+pub fn leave_hallway() { @is_in_hallway = false }
+
+// Shows the childhood that has just been opened.
+fn go_in() {
+  let_go()
+  leave_hallway()
+  @is_arriving = true
+}
+
+pub fn arrive() { @is_arriving = false }
+
+pub fn open_childhood(number: Int) -> ignorable Bool {
+  is_open = change(@hallway, saved => saved.choose(number))
+  if is_open { go_in() }
+  is_open
+}
+
+pub fn start_another() {
+  add_childhood(saved => { _ = saved.start_another() })
+}
+
+// A tab that's behind is told so, since the hallway may no longer be full.
+fn add_childhood(add: pure fn(edit Hallway)) {
+  seen = @hallway
+  if not change(seen, add) { return }
+  if seen.is_full() {
+    toasts.show("The hallway is full. Paint over a doorframe first.")
+  } else {
+    go_in()
+  }
+}
+
+pub action paint_over(kept: Kept) {
   skip if running
 
   asked_about = @hallway
   is_sure = await dialog.confirm(
     "Paint over the doorframe?",
-    detail: "{@name}'s childhood will be gone for good.",
+    detail: "{name_of(kept.upbringing)}'s childhood will be gone for good.",
     accept: "Paint over it",
     decline: "Keep it",
     is_destructive: true,
   )
-  if not is_sure { return }
-  let_go()
-  change(asked_about, saved => saved.paint_over(saved.open))
+  if is_sure { change(asked_about, saved => saved.paint_over(kept.number)) }
 }

@@ -18,8 +18,11 @@ pub view Farewell() {
       id="farewell-title"
       class="eyebrow"
       tabindex="-1"
-      autofocus={@is_unread and play.scene is none}
-      on.focus={@is_unread = false}
+      autofocus={(@is_unread or play.is_arriving) and not play.is_covered}
+      on.focus={
+        @is_unread = false
+        play.arrive()
+      }
     >
       "Left on the kitchen table"
     </h2>

@@ -68,14 +68,3 @@ test "the keyboard can find out which thing was never found" {
   wait(1s)
   expect tab.texts(role(:tooltip)) == ["Old letters: not found"]
 }
-
-test "starting again asks first" {
-  tab = open_tab("/")
-  pass_years(tab, 2)
-  tab.click("Start another childhood")
-  tab.click("Keep it")
-  expect tab.is_visible("Wren at 3")
-  tab.click("Start another childhood")
-  tab.click("Paint over it")
-  expect tab.is_visible("Wren at 1") and tab.count(css(".mark")) == 0
-}

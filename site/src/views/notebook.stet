@@ -19,7 +19,7 @@ pub view Notebook() {
     <Discoveries/>
     <button
       class={if play.is_over { "primary" } else { "ghost small" }}
-      on.click={play.start_again()}
+      on.click={play.start_another()}
     >
       "Start another childhood"
     </button>

@@ -10,6 +10,7 @@ h2 {
   font-weight: 500;
   line-height: 1.1;
   overflow-wrap: anywhere;
+  outline: none;
 }
 
 .outlook {

@@ -9,7 +9,13 @@ import ./welcome { Welcome }
 pub view Year() {
   <section class="year" aria-label="This year">
     <hgroup>
-      <h2>"{play.name} at {play.age}"</h2>
+      <h2
+        tabindex="-1"
+        autofocus={play.is_arriving and not play.is_covered}
+        on.focus={play.arrive()}
+      >
+        "{play.name} at {play.age}"
+      </h2>
       <p>"{height_at(play.age)} cm tall, and can reach {stretch_at(play.age)} cm"</p>
     </hgroup>
     if play.past.homes.is_empty() { <Welcome/> }

@@ -1,0 +1,115 @@
+import json
+import test_tabs { BrowserTab, css, open_blank_tab, open_tab }
+import ../rules/hallway { hallway_of }
+import ./house { pass_years, shelve }
+
+with test_tabs
+
+// Each of these goes into the hallway, and comes out again.
+
+pub fn open_childhood(tab: BrowserTab, number: Int) {
+  tab.click("Hallway")
+  tab.click(css("#door-{number}"))
+  leave(tab)
+}
+
+pub fn start_another(tab: BrowserTab) {
+  tab.click("Hallway")
+  tab.click(css(".doors button", text: "Start another childhood"))
+  leave(tab)
+}
+
+pub fn paint_over(tab: BrowserTab, number: Int) {
+  tab.click("Hallway")
+  tab.click("Paint over No. {number}")
+  tab.click("Paint over it")
+  leave(tab)
+}
+
+// What's written under each doorframe.
+pub fn doors(tab: BrowserTab) -> List<Text> { read_in_hallway(tab, ".door .plaque") }
+
+pub fn read_in_hallway(tab: BrowserTab, selector: Str) -> List<Text> {
+  tab.click("Hallway")
+  texts = tab.texts(css(selector))
+  leave(tab)
+  texts
+}
+
+fn leave(tab: BrowserTab) {
+  if tab.count(css(".hallway")) > 0 { tab.click("Back to the house") }
+}
+
+pub fn open_saved(key: Str, text: Str) -> BrowserTab {
+  tab = open_blank_tab()
+  tab.store(:local, key, text)
+  tab.visit("/")
+  tab
+}
+
+pub const full_notice = "The hallway is full. Paint over a doorframe first."
+
+test "the hallway is there from the first year, and draws each child as they are" {
+  tab = open_tab("/")
+  expect doors(tab) == ["No. 1 Open Wren at 1"]
+  tab.type("Your child's name", "Ada")
+  tab.click("Dark curls")
+  pass_years(tab, 2)
+  tab.click("Start another childhood")
+  expect tab.is_focused(css(".year h2", text: "Wren at 1")) and tab.is_visible("No. 2")
+  expect doors(tab) == ["No. 1 Ada at 3", "No. 2 Open Wren at 1"]
+  tab.click("Hallway")
+  for (number, marks, height, hair) in [(1, 2, "95", "#2f2320"), (2, 0, "75", "#c4622d")] {
+    expect tab.count(css("#door-{number} .pencil")) == marks
+    expect tab.attribute(css("#door-{number} .child"), "data-height") == height
+    expect tab.count(css("#door-{number} g[fill=\"{hair}\"]")) == 1
+    expect tab.attribute(css("#door-{number}"), "aria-current") == "{number == 2}"
+  }
+}
+
+test "painting over asks first, and about that childhood" {
+  tab = open_saved("hallway", json.encode(hallway_of(["Ada", "Bo"])))
+  tab.click("Hallway")
+  tab.click("Paint over No. 1")
+  expect tab.has_text(css(".confirm"), "Ada's childhood will be gone for good.")
+  tab.click("Keep it")
+  leave(tab)
+  expect doors(tab) == ["No. 1 Ada at 2", "No. 2 Open Bo at 3"]
+  paint_over(tab, 1)
+  expect doors(tab) == ["No. 2 Open Bo at 3"]
+  paint_over(tab, 2)
+  expect tab.is_visible("Wren at 1") and tab.count(css(".mark")) == 0
+  expect doors(tab) == ["No. 3 Open Wren at 1"]
+}
+
+test "a thirteenth childhood is refused, and a number is never reused" {
+  tab = open_tab("/")
+  pass_years(tab, 1)
+  for _ in 0..11 { start_another(tab) }
+
+  open_childhood(tab, 1)
+  expect not tab.is_visible(full_notice)
+  tab.click("Start another childhood")
+  expect tab.is_visible(full_notice) and tab.is_visible("Wren at 2")
+  expect doors(tab).size == 12 and doors(tab)[0] == "No. 1 Open Wren at 2"
+  paint_over(tab, 12)
+  start_another(tab)
+  expect doors(tab)[10..] == ["No. 11 Wren at 1", "No. 13 Open Wren at 1"]
+}
+
+test "what was held in one childhood is put down before another opens" {
+  tab = open_tab("/")
+  pass_years(tab, 1)
+  tab.click("Fiddle")
+  tab.click("Start another childhood")
+  expect tab.count(css(".vacancy")) == 0
+}
+
+test "two tabs share the hallway, and which childhood is open" {
+  (one, other) = (open_tab("/"), open_tab("/"))
+  shelve(one, "Fiddle", "bed")
+  start_another(other)
+  expect one.is_visible("No. 2") and one.is_visible("3 moves left")
+  open_childhood(one, 1)
+  expect other.is_visible("No. 1") and other.is_visible("2 moves left")
+}
