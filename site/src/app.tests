@@ -8,7 +8,7 @@ import ./rules/house as plan { Home, Move }
 import ./rules/model { Event, Model }
 import ./rules/things { Thing }
 import ./rules/vocabulary { named_in }
-import ./views/hallway { open_childhood, paint_over, start_another }
+import ./views/hallway { do_differently, open_childhood, paint_over, start_another }
 import ./views/house { pass_years, shelve }
 import ./views/notebook { listed, open_game }
 
@@ -45,7 +45,7 @@ test "agreeing to paint over one childhood doesn't erase the one that has replac
   expect one.is_visible("Bo at 3") and other.is_visible("Bo at 3")
 }
 
-type Deed = name | look | move | put_back | pass_a_year | paint_over | start_another | choose
+type Deed = name | look | move | put_back | pass_a_year | paint_over | start_another | choose | redo
 
 fn carry_out(tab: BrowserTab, deed: Deed) {
   match deed {
@@ -57,6 +57,7 @@ fn carry_out(tab: BrowserTab, deed: Deed) {
     :paint_over => paint_over(tab, 1)
     :start_another => start_another(tab)
     :choose => open_childhood(tab, 1)
+    :redo => do_differently(tab, 1)
   }
 }
 
@@ -69,7 +70,7 @@ test "a tab changes the save only if it's showing it, and otherwise catches up" 
   set_time_limit(120s)
   deed = each(Deed.all)
   tab = open_tab("/")
-  if deed == :paint_over { pass_years(tab, 1) }
+  if deed is :paint_over | :redo { pass_years(tab, 1) }
   if deed == :choose { start_another(tab) }
   shelve(tab, "Fiddle", "bed")
   shown = tab.stored(:local, "hallway") else panic("a move is saved")

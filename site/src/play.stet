@@ -166,6 +166,10 @@ pub fn start_another() {
   add_childhood(saved => { _ = saved.start_another() })
 }
 
+pub fn do_differently(age: Age) {
+  add_childhood(saved => { _ = saved.do_differently(age) })
+}
+
 // A tab that's behind is told so, since the hallway may no longer be full.
 fn add_childhood(add: pure fn(edit Hallway)) {
   seen = @hallway

@@ -59,6 +59,14 @@ pub fn Game.pass_a_year(edit self) {
   if not @is_over() { @years.push(@home) }
 }
 
+// The game as it was just before the year at this age went by.
+pub fn Game.back_at(self, age: Age) -> Game {
+  require age <= @years.size
+  claim result.years == @years[..age - 1] and result.home == @years[age - 1]
+
+  Game { years: @years[..age - 1], home: @years[age - 1] }
+}
+
 spec fn has_moved(movable: Movable, before: Home, after: Home) -> Bool {
   match movable {
     :thing(thing) => before.shelf_of(thing) != after.shelf_of(thing)

@@ -2,6 +2,7 @@
 import json { Json }
 import ../art/child { Look }
 import ./game { Game }
+import ./growth { Age }
 
 pub const most_kept = 12
 
@@ -13,7 +14,7 @@ pub fn Upbringing.new() -> Upbringing { Upbringing { name: "", look: :mop, game:
 
 pub type Number = Int where it >= 1
 
-pub data Kept { number: Number, upbringing: Upbringing }
+pub data Kept { number: Number, copied_from: Int? = none, upbringing: Upbringing }
 pub Kept is Json
 
 // `begun` counts every childhood that there has been, even those that have been painted over.
@@ -90,11 +91,32 @@ pub fn Hallway.start_another(edit self) -> Bool {
   @add(Upbringing())
 }
 
-fn Hallway.add(edit self, upbringing: Upbringing) -> Bool {
+// Adds and opens a copy of the open childhood, with the year at this age still to go by. Returns
+// false if the hallway is full.
+pub fn Hallway.do_differently(edit self, age: Age) -> Bool {
+  require age <= @opened().game.years.size
+
+  spec original = (old self).opened()
+  claim result == (old @kept.size < 12)
+  claim if result {
+    @open == old @begun + 1
+      and @kept
+        == old @kept + [Kept { number: @open, copied_from: old @open, upbringing: @opened() }]
+      and (@opened().name, @opened().look) == (original.name, original.look)
+      and @opened().game.years == original.game.years[..age - 1]
+      and @opened().game.home == original.game.years[age - 1]
+  } else {
+    identical(self, old self)
+  }
+
+  @add(Upbringing { ..@opened(), game: @opened().game.back_at(age) }, copied_from: @open)
+}
+
+fn Hallway.add(edit self, upbringing: Upbringing, copied_from: Int? = none) -> Bool {
   if @is_full() { return false }
   @begun += 1
   @open = @begun
-  @kept.push(Kept { number: @begun, upbringing })
+  @kept.push(Kept { number: @begun, copied_from, upbringing })
   true
 }
 

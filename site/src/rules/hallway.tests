@@ -1,3 +1,5 @@
+import ./game { game_after }
+
 pub fn numbers_in(hallway: Hallway) -> List<Int> { hallway.kept.map(one => Int(one.number)) }
 
 // Each child has lived one year more than the last, and the last is open.
@@ -43,6 +45,23 @@ test "painting over the only childhood begins another" {
   var hallway = hallway_of(["Ada"])
   hallway.paint_over(1)
   expect numbers_in(hallway) == [2] and hallway.opened() == Upbringing()
+}
+
+test "a copy has the name and the earlier years, with the year's moves already spent" {
+  var hallway = Hallway(first: Upbringing {
+    name: "Ada",
+    look: :curls,
+    game: game_after([
+      (6, :carry(:stool, :study)), (7, :shelve(:letters, :bed)), (8, :shelve(:fiddle, :crate)),
+    ]),
+  })
+
+  original = copy hallway.kept[0]
+  expect hallway.do_differently(7) and hallway.open == 2 and hallway.kept[0] == original
+  Upbringing { name, look, game } = hallway.opened()
+  expect (name, look, game.age(), game.moves_left()) == ("Ada", :curls, 7, 2)
+  expect game.home.room_of(:stool) == :study and game.home.shelf_of(:letters) == :bed
+  expect game.home.shelf_of(:fiddle) == :wardrobe
 }
 
 test "a saved hallway reads back, unless its numbers are wrong" {

@@ -26,6 +26,11 @@ pub fn paint_over(tab: BrowserTab, number: Int) {
   leave(tab)
 }
 
+pub fn do_differently(tab: BrowserTab, age: Int) {
+  tab.click("Age {age}")
+  tab.click("Do this year differently")
+}
+
 // What's written under each doorframe.
 pub fn doors(tab: BrowserTab) -> List<Text> { read_in_hallway(tab, ".door .plaque") }
 
@@ -89,12 +94,27 @@ test "a thirteenth childhood is refused, and a number is never reused" {
 
   open_childhood(tab, 1)
   expect not tab.is_visible(full_notice)
-  tab.click("Start another childhood")
+  if each(true, false) {
+    tab.click("Start another childhood")
+  } else {
+    do_differently(tab, 1)
+    tab.click("Carry on")
+  }
+
   expect tab.is_visible(full_notice) and tab.is_visible("Wren at 2")
   expect doors(tab).size == 12 and doors(tab)[0] == "No. 1 Open Wren at 2"
   paint_over(tab, 12)
   start_another(tab)
   expect doors(tab)[10..] == ["No. 11 Wren at 1", "No. 13 Open Wren at 1"]
+}
+
+test "the last year can be done differently, from the scene that follows it" {
+  tab = open_tab("/")
+  pass_years(tab, 17)
+  tab.click("Let the year go by")
+  tab.click("Do this year differently")
+  expect tab.is_focused(css(".year h2", text: "Wren at 18")) and tab.count(css(".mark")) == 17
+  expect doors(tab)[0].contains("train as a midwife")
 }
 
 test "what was held in one childhood is put down before another opens" {

@@ -22,7 +22,13 @@ footer {
 
 header { justify-content: space-between }
 footer { align-items: center }
-footer .primary { margin-inline-start: auto }
+
+.redo {
+  margin-inline: auto 0.4rem;
+  border: 1px solid #dccdb2;
+  background: var(--paper);
+}
+
 p, h3, h4 { margin: 0 }
 
 h2 {
@@ -120,4 +126,13 @@ h4 {
 @media (max-width: 40rem) {
   article,
   article:only-child { grid-template-columns: 1fr }
+
+  footer {
+    flex-wrap: wrap;
+    row-gap: 0.4rem;
+  }
+
+  footer .ghost { flex: 1 0 40% }
+  footer .primary { flex: 1 }
+  .redo { margin-inline-start: 0 }
 }

@@ -34,6 +34,9 @@ pub view Scene(age: Age) {
       >
         "Older"<Icon name={icons.chevron_right}/>
       </button>
+      <button class="redo" on.click={play.do_differently(age)}>
+        <Icon name={icons.rotate_ccw}/>"Do this year differently"
+      </button>
       <button class="primary" on.click={play.close_scene()}>"Carry on"</button>
     </footer>
   </dialog.Dialog>
