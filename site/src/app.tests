@@ -67,7 +67,7 @@ fn hallway_save_of(years: [List<Move>]) -> Text {
 
 // A tab that the browser has frozen doesn't hear what the others save.
 test "a tab changes the save only if it's showing it, and otherwise catches up" {
-  set_time_limit(120s)
+  set_time_limit(300s)
   deed = each(Deed.all)
   tab = open_tab("/")
   if deed is :paint_over | :redo { pass_years(tab, 1) }

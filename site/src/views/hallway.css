@@ -99,6 +99,8 @@ li > .ghost { color: var(--pencil) }
 
 .plaque strong { font-size: 1.15rem }
 
+.plaque small { color: var(--pencil); font-size: 0.85rem }
+
 .open {
   padding: 0.05rem 0.45rem;
   border-radius: 1rem;

@@ -5,10 +5,10 @@ import ../art/child { Child }
 import ../art/doorway { Cat }
 import ../art/hall { ChalkOutline, HallDoorway, HallWall, Welcoming }
 import ../play
-import ../rules/childhood { raised_in }
 import ../rules/farewell { calling }
 import ../rules/growth { height_at }
-import ../rules/hallway as hallway_rules { Kept, Upbringing }
+import ../rules/hallway as hallway_rules { Upbringing }
+import ../rules/lives { Life, lives_in, original_of, parting_age }
 
 pub view HallwayDoor() {
   <div class="hallway-door">
@@ -20,6 +20,8 @@ pub view HallwayDoor() {
 }
 
 pub view HallwayView() {
+  live lives = lives_in(play.hallway)
+
   <dialog.Dialog class="hallway" aria-labelledby="hallway-title" on.close={play.leave_hallway()}>
     <header>
       <h2 id="hallway-title" tabindex="-1" autofocus>"The hallway"</h2>
@@ -27,7 +29,9 @@ pub view HallwayView() {
     </header>
     <div class="along">
       <ul class="doors" tabindex="-1" aria-label="Childhoods">
-        for kept in play.hallway.kept key kept.number { <Door kept={kept}/> }
+        for life in @lives key life.kept.number {
+          <Door life={life} parting={parting_line(@lives, life)}/>
+        }
         <li>
           <button class="plain" on.click={play.start_another()}>
             <HallWall>
@@ -42,9 +46,18 @@ pub view HallwayView() {
   </dialog.Dialog>
 }
 
-view Door(kept: Kept) {
-  live is_open = kept.number == play.hallway.open
-  live game = kept.upbringing.game
+fn parting_line(lives: [Life], life: Life) -> Text? {
+  original = try original_of(lives, life)
+  age = parting_age(original.childhood, life.childhood)
+    else return "Hasn't parted from No. {original.kept.number}"
+  "Parts from No. {original.kept.number} at {age}"
+}
+
+view Door(life: Life, parting: Text?) {
+  live is_open = life.kept.number == play.hallway.open
+
+  kept = life.kept
+  game = kept.upbringing.game
 
   <li class="door">
     <button
@@ -65,12 +78,13 @@ view Door(kept: Kept) {
         </span>
         <strong><bdi>{play.name_of(kept.upbringing)}</bdi></strong>
         <em>
-          if @game.is_over() {
-            "off to {calling(raised_in(@game.years).memories)}"
+          if game.is_over() {
+            "off to {calling(life.childhood.memories)}"
           } else {
-            "at {@game.age()}"
+            "at {game.age()}"
           }
         </em>
+        if parting is some(line) { <small>{line}</small> }
       </span>
     </button>
     <button

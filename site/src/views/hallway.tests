@@ -117,6 +117,29 @@ test "the last year can be done differently, from the scene that follows it" {
   expect doors(tab)[0].contains("train as a midwife")
 }
 
+test "a copy parts in the first year that's lived differently, and names what it was copied from" {
+  set_time_limit(120s)
+  tab = open_tab("/")
+  pass_years(tab, 18)
+  do_differently(tab, 2)
+  shelve(tab, "Telescope", "picture ledge")
+  pass_years(tab, 5)
+  expect doors(tab)[1] == "No. 2 Open Wren at 7 Hasn't parted from No. 1"
+  pass_years(tab, 1)
+  expect doors(tab)[1] == "No. 2 Open Wren at 8 Parts from No. 1 at 7"
+  do_differently(tab, 1)
+  tab.type("Your child's name", "Ada")
+  expect doors(tab) == [
+    "No. 1 Wren off to train as a midwife. I like the beginnings of things",
+    "No. 2 Wren at 8 Parts from No. 1 at 7",
+    "No. 3 Open Ada at 1 Hasn't parted from No. 2",
+  ]
+
+  // It isn't compared with No. 1 instead.
+  paint_over(tab, 2)
+  expect doors(tab)[1] == "No. 3 Open Ada at 1"
+}
+
 test "what was held in one childhood is put down before another opens" {
   tab = open_tab("/")
   pass_years(tab, 1)

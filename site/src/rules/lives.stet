@@ -1,0 +1,57 @@
+// The childhoods in the hallway, as they were lived, and how a copy compares with its original.
+import ./childhood { Childhood, raised_in }
+import ./combinations { Combination }
+import ./growth { Age }
+import ./hallway { Hallway, Kept }
+import ./things { Thing }
+
+pub data Life { kept: Kept, childhood: Childhood }
+
+// Only the years gone by count, and not the one that's being arranged.
+pub fn lives_in(hallway: Hallway) -> List<Life> {
+  claim result.size == hallway.kept.size
+  claim every i, life in result {
+    life.kept == hallway.kept[i] and life.childhood.homes == hallway.kept[i].upbringing.game.years
+  }
+
+  hallway.kept.map(kept => Life { kept, childhood: raised_in(kept.upbringing.game.years) })
+}
+
+// The childhood that this one was copied from, unless that has been painted over.
+pub fn original_of(lives: [Life], life: Life) -> read Life? {
+  claim (result is none) == every other in lives { life.kept.copied_from != other.kept.number }
+  claim if result is some(original) {
+    lives.has(original) and life.kept.copied_from == original.kept.number
+  }
+
+  lives.first_where(other => life.kept.copied_from == other.kept.number)
+}
+
+fn events_at(childhood: Childhood, age: Age) -> List<(Thing, Combination?)> {
+  childhood.memories_at(age).map(memory => (memory.thing, memory.combination))
+}
+
+spec fn differ_at(one: Childhood, other: Childhood, age: Int) -> Bool {
+  ours = one.memories.filter(memory => memory.age == age)
+  theirs = other.memories.filter(memory => memory.age == age)
+  ours.size != theirs.size or any i in 0..ours.size {
+    ours[i].thing != theirs[i].thing or ours[i].combination != theirs[i].combination
+  }
+}
+
+// The first year that both have lived in which the things picked up, their order or their
+// combinations differ. Where a thing was, and how it was got at, don't count.
+pub fn parting_age(one: Childhood, other: Childhood) -> Age? {
+  spec shared = min(one.homes.size, other.homes.size)
+
+  claim if result is some(age) { age <= shared and differ_at(one, other, age) }
+  claim every age in 1..=shared {
+    if differ_at(one, other, age) { result is some(first) and first <= age }
+  }
+
+  for age in 1..=min(one.homes.size, other.homes.size) {
+    if events_at(one, age) != events_at(other, age) { return age }
+  }
+
+  none
+}
