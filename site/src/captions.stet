@@ -1,4 +1,5 @@
 // What the page tells the parent about the things in the house.
+import ./rules/combinations { Outcome }
 import ./rules/curiosity { is_done_with }
 import ./rules/forecast { Forecast }
 import ./rules/growth { Age, age_to_reach, next_stage_begins, stage_at }
@@ -48,6 +49,16 @@ pub fn furniture_status(age: Age, furniture: Furniture) -> Text {
     "From age {furniture.from_age}, it adds {furniture.lift} cm of reach in its room."
   } else {
     "It adds {furniture.lift} cm of reach in its room."
+  }
+}
+
+pub fn headline(outcome: Outcome) -> Text {
+  match outcome {
+    :kindles(interest) => "An interest grows: {interest.label}"
+    :raises(worry) if worry.kind == :fear => "A fear: {worry.label}"
+    :raises(worry) => "An awkward question: {worry.label}"
+    :settles(worry) if worry.kind == :fear => "A fear outgrown: {worry.label}"
+    :settles(worry) => "An answer: {worry.label}"
   }
 }
 

@@ -17,6 +17,9 @@ pub fn calling(past: [Memory]) -> Text {
   calling_for(pair[0], pair[1])
 }
 
+// There's one for each pair of interests.
+pub const calling_count = Interest.all.size * (Interest.all.size - 1) / 2
+
 // The pair is in the order of Interest's cases.
 table calling_for(one: Interest, other: Interest) -> Str {
   :music   | :nature  => "record birdsong, in places where there's less of it each year"

@@ -10,6 +10,15 @@ test "the calling comes from the two strongest interests, in either order" {
   expect calling([seeds, atlas, atlas]).starts_with("count puffins")
 }
 
+test "each pair of interests has a calling of its own" {
+  var callings = Set<Text>()
+  for i, later in Interest.all {
+    for earlier in Interest.all[..i] { callings.add(calling_for(earlier, later)) }
+  }
+
+  expect callings.size == 15 and calling_count == 15
+}
+
 test "a thing grows dearer by being combined, too" {
   past = [
     memory_of(4, :seeds),

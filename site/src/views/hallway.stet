@@ -9,6 +9,7 @@ import ../rules/farewell { calling }
 import ../rules/growth { height_at }
 import ../rules/hallway as hallway_rules { Upbringing }
 import ../rules/lives { Life, lives_in, original_of, parting_age }
+import ./scrapbook { Scrapbook }
 
 pub view HallwayDoor() {
   <div class="hallway-door">
@@ -42,6 +43,7 @@ pub view HallwayView() {
           </button>
         </li>
       </ul>
+      <Scrapbook lives={@lives}/>
     </div>
   </dialog.Dialog>
 }

@@ -3,9 +3,9 @@ import icons { Icon }
 import widgets/dialog
 import ../art/movables { ThingIcon }
 import ../art/snapshot { QuietSnapshot, Snapshot }
-import ../captions { capitalized }
+import ../captions { capitalized, headline }
 import ../play
-import ../rules/combinations { Combination, Outcome }
+import ../rules/combinations { Combination }
 import ../rules/growth { Age, height_at }
 import ../rules/memory { Memory, found_at, found_before }
 import ../rules/prose { Piece }
@@ -91,16 +91,6 @@ view Sequel(combination: Combination, passage: [Piece]) {
     </div>
     <Prose passage={passage}/>
   </section>
-}
-
-fn headline(outcome: Outcome) -> Text {
-  match outcome {
-    :kindles(interest) => "An interest grows: {interest.label}"
-    :raises(worry) if worry.kind == :fear => "A fear: {worry.label}"
-    :raises(worry) => "An awkward question: {worry.label}"
-    :settles(worry) if worry.kind == :fear => "A fear outgrown: {worry.label}"
-    :settles(worry) => "An answer: {worry.label}"
-  }
 }
 
 view Prose(passage: [Piece]) {
