@@ -53,6 +53,16 @@ test "no calling or postscript names a thing, since it might not have been found
   }
 }
 
+// Of two interests that are as strong as each other, the higher in the notebook wins.
+pub fn calling_of_points(points: [Int]) -> Text {
+  top_two = Interest.all.filter(interest => {
+    own = points[Int(interest)]
+    Interest.all.count(rival => (points[Int(rival)], -Int(rival)) > (own, -Int(interest))) < 2
+  })
+
+  calling_for(top_two[0], top_two[1])
+}
+
 test "a drawn childhood's note has all its worries, its two best interests and its dearest thing" (
   seed: u16,
 ) {
@@ -73,14 +83,7 @@ test "a drawn childhood's note has all its worries, its two best interests and i
   note = postscript(childhood.memories)
   expect Worry.all.filter(worry => lingers_in(note, worry)) == model.worries()
 
-  // Of two interests that are as strong as each other, the higher in the notebook wins.
-  top_two = Interest.all.filter(interest => {
-    points = model.points[Int(interest)]
-    Interest.all.count(rival => (model.points[Int(rival)], -Int(rival)) > (points, -Int(interest)))
-      < 2
-  })
-
-  expect calling(childhood.memories) == calling_for(top_two[0], top_two[1])
+  expect calling(childhood.memories) == calling_of_points(model.points)
 
   home = childhood.homes[17]
   welcome =

@@ -34,7 +34,9 @@ pub fn combinations_seen(lives: [Life]) -> List<SeenCombination> {
   claim every life in lives {
     every combination: Combination {
       if is_in_order(lives) and has_made(life, combination) {
-        any seen in result { seen.combination == combination and seen.number <= life.kept.number }
+        any seen in result {
+          seen.combination == combination and seen.number <= life.kept.number
+        }
       }
     }
   }
@@ -44,7 +46,8 @@ pub fn combinations_seen(lives: [Life]) -> List<SeenCombination> {
 
 fn first_to_make(lives: [Life], combination: Combination) -> SeenCombination? {
   for life in lives {
-    memory = life.childhood.memories.first_where(one => one.combination == combination) else continue
+    memory =
+      life.childhood.memories.first_where(one => one.combination == combination) else continue
     return SeenCombination { combination, number: life.kept.number, age: memory.age }
   }
 
@@ -58,12 +61,16 @@ spec fn left_a_note_of(life: Life, wanted: Str) -> Bool {
 pub fn callings_seen(lives: [Life]) -> List<SeenCalling> {
   claim result.all_distinct(seen => seen.calling)
   claim every seen in result {
-    any life in lives { life.kept.number == seen.number and left_a_note_of(life, seen.calling) }
+    any life in lives {
+      life.kept.number == seen.number and left_a_note_of(life, seen.calling)
+    }
   }
 
   claim every life in lives {
     if is_in_order(lives) and life.childhood.homes.size == 18 {
-      any seen in result { left_a_note_of(life, seen.calling) and seen.number <= life.kept.number }
+      any seen in result {
+        left_a_note_of(life, seen.calling) and seen.number <= life.kept.number
+      }
     }
   }
 
