@@ -106,6 +106,12 @@ body,
     grid-template: "hall" "year" "house" "mind" "door" / minmax(0, 28rem);
     padding-inline: 0.75rem;
   }
+
+  /* The doorframe comes straight after the note, and Tab goes the same way. */
+  .layout.over {
+    grid-template-areas: "hall" "year" "door" "house" "mind";
+    reading-flow: grid-rows;
+  }
 }
 
 @media (prefers-reduced-motion: reduce) {

@@ -14,7 +14,7 @@ import ./views/year { Year }
 
 view Page() {
   <div class="light" on.keydown.escape={play.put_down()}>
-    <main class="layout">
+    <main class="layout" class.over={play.is_over}>
       <House/>
       <HallwayDoor/>
       if play.is_over { <Farewell/> } else { <Year/> }

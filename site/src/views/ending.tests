@@ -68,3 +68,17 @@ test "the keyboard can find out which thing was never found" {
   wait(1s)
   expect tab.texts(role(:tooltip)) == ["Old letters: not found"]
 }
+
+test "on a phone, a finished game's doorframe comes straight after the note" {
+  tab = open_game(game_after([]))
+  tab.resize(390, 800)
+  tops =
+    [".farewell", ".doorframe", ".house", ".notebook"].map(part => tab.bounding_box(css(part)).y)
+  expect tops[0] < tops[1] < tops[2] < tops[3]
+  tab.press("tab")
+  expect tab.is_focused("Age 1")
+
+  // While there's a year to arrange, the house still comes first.
+  tab.click("Start another childhood")
+  expect tab.bounding_box(css(".house")).y < tab.bounding_box(css(".doorframe")).y
+}
