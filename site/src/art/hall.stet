@@ -9,13 +9,11 @@ pub view HallWall(children: view()) {
       <rect x="-101" y="-236" width="1200" height="236" fill="#f3dcb4"/>
       <rect class="paper-study" x="-101" y="-236" width="1200" height="150"/>
       <rect x="-101" y="-88" width="1200" height="88" fill="#c5d3b0"/>
+      <path d="M -101 -91 h 1200 v 5 h -1200 z M -101 -10 h 1200 v 10 h -1200 z" fill={cream}/>
+      <rect x="-101" width="1200" height="18" fill="#b98352"/>
     </g>
-    <path
-      d="M -102 -91 h 1200 v 5 h -1200 z M -102 -10 h 1200 v 10 h -1200 z"
-      fill={cream}
-      stroke-opacity="0.4"
-    />
-    <rect x="-102" width="1200" height="18" fill="#b98352"/>
+    <path d="M -101 -91 h 1200 m 0 5 h -1200 m 0 76 h 1200" stroke-opacity="0.4"/>
+    <path d="M -101 0 h 1200"/>
     children()
   </svg>
 }

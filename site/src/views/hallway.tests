@@ -140,6 +140,57 @@ test "a copy parts in the first year that's lived differently, and names what it
   expect doors(tab)[1] == "No. 3 Open Ada at 1"
 }
 
+fn tab_to(tab: BrowserTab, selector: Str) {
+  for _ in 0..80 {
+    if tab.count(css("{selector}:focus")) == 1 { return }
+    tab.press("tab")
+  }
+
+  panic("Tab never gets there")
+}
+
+test "the keyboard opens a childhood, a scene in the scrapbook and a copy, and paints one over" {
+  set_time_limit(120s)
+  tab = open_saved("hallway", json.encode(hallway_of(["Ada", "Bo", "Cy", "Di", "Ed"])))
+  tab.resize(1280, 800)
+  tab.press_in("Hallway", "enter")
+  tab.press("escape")
+  expect tab.is_focused("Hallway")
+  tab.press("enter")
+  tab_to(tab, "#door-2")
+  tab.press("enter")
+  expect tab.is_focused(css(".year h2", text: "Bo at 3"))
+
+  tab.press_in("Hallway", "enter")
+  tab_to(tab, ".combinations .raised")
+  tab.press("enter")
+  expect tab.is_focused(css("#scene-title", text: "When I was 4")) and tab.is_visible("Di, 102 cm")
+  tab.press("escape")
+  expect tab.is_focused(css(".year h2", text: "Di at 5"))
+  tab.press_in("Age 3", "enter")
+  tab_to(tab, ".redo")
+  tab.press("enter")
+  expect tab.is_focused(css(".year h2", text: "Di at 3"))
+
+  tab.press_in("Hallway", "enter")
+  tab_to(tab, `[aria-label="Paint over No. 1"]`)
+  tab.press("enter")
+  tab_to(tab, ".confirm .danger")
+  tab.press("enter")
+  expect tab.count(css("#door-1")) == 0 and tab.count(css(".hallway :focus")) == 1
+}
+
+test "a full hallway fits a phone, and a childhood that's chosen comes into view" {
+  set_time_limit(120s)
+  tab = open_saved("hallway", json.encode(hallway_of(List.filled(12, "Wolfeschlegelste"))))
+  tab.resize(each(320, 390, 700), 600)
+  tab.click("Hallway")
+  expect not tab.overflows_horizontally(css(".hallway"))
+  expect not tab.overflows_horizontally(css(".along"))
+  tab.click(css("#door-11"))
+  expect 0.0 <= tab.bounding_box(css(".year h2")).y < 500.0
+}
+
 test "what was held in one childhood is put down before another opens" {
   tab = open_tab("/")
   pass_years(tab, 1)

@@ -134,5 +134,6 @@ h4 {
 
   footer .ghost { flex: 1 0 40% }
   footer .primary { flex: 1 }
-  .redo { margin-inline-start: 0 }
+  .redo { margin: 0 }
+  .redo :global(svg) { display: none }
 }

@@ -1,4 +1,5 @@
 .scrapbook {
+  --columns: 12;
   display: grid;
   gap: 0.7rem;
   margin: 0;
@@ -19,7 +20,7 @@ h4 { font-size: 1.05rem }
 
 ul {
   display: grid;
-  grid-template-columns: repeat(auto-fill, minmax(clamp(3.4rem, 9vw, 4rem), 1fr));
+  grid-template-columns: repeat(var(--columns), minmax(0, 1fr));
   gap: 0.8rem 0.6rem;
   margin: 0 0 0.6rem;
   padding: 0;
@@ -97,4 +98,12 @@ small { color: var(--pencil); font-size: 0.8rem }
   background:
     linear-gradient(45deg, var(--corner)), linear-gradient(135deg, var(--corner)),
     linear-gradient(225deg, var(--corner)), linear-gradient(315deg, var(--corner)), #f1e6cd;
+}
+
+@media (max-width: 56rem) {
+  .scrapbook { --columns: 8 }
+}
+
+@media (max-width: 34rem) {
+  .scrapbook { --columns: 4 }
 }
