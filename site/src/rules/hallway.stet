@@ -44,6 +44,35 @@ pub fn Hallway.new(first: Upbringing = Upbringing()) -> Hallway {
   Hallway { begun: 1, open: 1, kept: [Kept { number: 1, upbringing: first }] }
 }
 
+// Makes a hallway from what could be read of a damaged one. One whose number is taken gets another.
+pub fn Hallway.of(readable: [Kept], begun: Int, open: Int?) -> Hallway {
+  claim result.begun >= begun
+  claim if readable.size <= 12 {
+    every one in readable { any kept in result.kept { kept.upbringing == one.upbringing } }
+  }
+
+  var last = max(0, begun), kept = List<Kept>()
+  for one in readable { last = max(last, one.number) }
+
+  for one in readable {
+    if kept.size == most_kept { break }
+    if kept.any(other => other.number == one.number) {
+      last += 1
+      kept.push(Kept { ..one, number: last })
+    } else {
+      kept.insert(kept.find_where(other => other.number > one.number) else kept.size, one)
+    }
+  }
+
+  if kept.is_empty() {
+    last += 1
+    kept.push(Kept { number: last, upbringing: Upbringing() })
+  }
+
+  opened = kept.first_where(one => open == one.number) else kept[kept.size - 1]
+  Hallway { begun: last, open: opened.number, kept }
+}
+
 pub fn Hallway.has(self, number: Int) -> Bool { @kept.any(one => one.number == number) }
 
 pub fn Hallway.is_full(self) -> Bool { @kept.size == most_kept }
