@@ -72,6 +72,15 @@ pub fn forecast_line(forecast: Forecast) -> Text {
   }
 }
 
+// What's said of a damaged save, by how many of its childhoods could be read and how many couldn't.
+pub table loss_notice(readable: Int, lost: Int) -> Str {
+  0 | 1 => "The saved childhood couldn't be read, so this is a new one."
+  0 | _ => "The saved childhoods couldn't be read, so this is a new one."
+  _ | 0 => "The save was damaged. Every childhood that could be read is still in the hallway."
+  _ | 1 => "A saved childhood couldn't be read, so it has been painted over."
+  _ | _ => "Some saved childhoods couldn't be read, so they have been painted over."
+}
+
 // The rules are taught a line at a time, in the years when they start to matter.
 pub table advice_at(age: Age) -> Str {
   1       => "Pick something up and choose a shelf for it. Those below the dashed line are in reach."

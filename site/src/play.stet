@@ -4,11 +4,13 @@ import storage
 import widgets/dialog
 import widgets/toasts
 import ./art/child { Look }
+import ./captions { loss_notice }
 import ./rules/childhood { raised_in }
 import ./rules/game { Game }
 import ./rules/growth { Age }
 import ./rules/hallway as hallway_rules { Hallway, Kept, Upbringing }
 import ./rules/house { Movable, Move }
+import ./rules/salvage { Remains, remains_of }
 
 pub const default_name = "Wren"
 
@@ -18,13 +20,28 @@ Saved is Json
 
 live old_store = storage.slot("childhood", Saved {}, on.outside_change: let_go())
 
-live first_hallway = Hallway(first: upbringing_in(@old_store.value))
+live is_old_save_lost = @old_store.is_unreadable and @old_store.found is none
+
+// What's left of the saved hallway, if it was damaged before this tab had read it.
+var remains = look_for_damage()
+
+// The hallway until one that's whole has been read or saved.
+live first_hallway = match @remains {
+  some(left) => left.hallway()
+  none if @is_old_save_lost => remains_of("").hallway()
+  none => Hallway(first: upbringing_in(@old_store.value))
+}
 
 // This has a key of its own, or a tab that still has the old page open would save over it.
-live store = storage.slot("hallway", @first_hallway, on.outside_change: let_go())
+live store = storage.slot("hallway", @first_hallway, on.outside_change: follow_another_tab())
 
 fn upbringing_in(saved: Saved) -> Upbringing {
   Upbringing { name: saved.name, look: saved.look, game: saved.game }
+}
+
+fn look_for_damage() -> Remains? {
+  text = try Storage.get(:local, "hallway")
+  if json.try_decode<Hallway>(text) is none { remains_of(text) } else { none }
 }
 
 pub live hallway = @store.value
@@ -64,19 +81,22 @@ pub var is_arriving = false
 
 // A tab that was already open keeps its game, so it has no loss to report.
 task report_an_unreadable_save {
-  run while @store.found is none and (@store.is_unreadable or @old_store.is_unreadable)
+  run while @store.found is none and (@store.is_unreadable or @is_old_save_lost)
 
-  toasts.show(
-    "The saved childhood couldn't be read, so this is a new one.",
-    kind: :warning,
-    duration: 0s,
-  )
+  @remains = look_for_damage()
+  let_go()
+  report(@remains else remains_of(""))
+}
+
+fn report(left: Remains) {
+  toasts.show(loss_notice(left.readable.size, left.lost), kind: :warning, duration: 0s)
 }
 
 // Every change to the save goes through here. The parent decided on it while looking at `seen`, so
 // it's refused if another tab has saved something else since then.
 fn change(seen: Hallway, make_change: pure fn(edit Hallway)) -> ignorable Bool {
-  if @store.found is none { catch_up_with_the_old_save() }
+  catch_up_with_the_old_save()
+  catch_up_with_damage()
   is_made = @store.change(saved => {
     if saved != seen { return false }
     make_change(edit saved)
@@ -90,11 +110,30 @@ fn change(seen: Hallway, make_change: pure fn(edit Hallway)) -> ignorable Bool {
   is_made
 }
 
+// The old save is only read, and only until there's a hallway.
 fn catch_up_with_the_old_save() {
+  if Storage.get(:local, "hallway") is not none { return }
   @old_store.read_again()
   if @old_store.is_unreadable {
     _ = Storage.set(:local, "childhood.unread", Storage.get(:local, "childhood"))
   }
+}
+
+// The slot would save this tab's hallway over a damaged one. That mends it, unless another tab has
+// put something there that this one hasn't seen.
+fn catch_up_with_damage() {
+  @store.read_again()
+  if not @store.is_unreadable or @store.has_failed { return }
+  left = look_for_damage() else return
+  if left.are_all_in(@hallway) or left.hallway() == @hallway { return }
+  @store.set(left.hallway())
+  let_go()
+  report(left)
+}
+
+fn follow_another_tab() {
+  @remains = none
+  let_go()
 }
 
 fn change_open(make_change: pure fn(edit Upbringing)) -> ignorable Bool {

@@ -1,0 +1,113 @@
+import test_tabs { BrowserTab, css }
+import ./rules/hallway as hallway_rules { hallway_of }
+import ./views/hallway as hallway_view { doors, open_saved }
+import ./views/house as house_view { pass_years }
+import ./views/scrapbook { expect_counts }
+
+with test_tabs
+
+// Ada is at 9. She had the letters on her bed at 7, and the fiddle has just gone to the crate.
+fn save_from_before_the_hallway() -> Text {
+  first = `
+    {"shelves":["wardrobe","kitchen_sill","bookcase_top","alcove","dresser","low_bookshelf",
+    "high_bookshelf","bedroom_sill","cabinet","desk","mantel","kitchen_table","toy_chest",
+    "dresser_top"],"rooms":["kitchen","parlor"]}
+    `
+  seventh = first.replace("bookcase_top", "bed")
+  gone_by = (List.filled(6, Text(first)) + [seventh, seventh]).join(",")
+  ninth = seventh.replace("wardrobe", "crate")
+  "\{\"game\":\{\"years\":[{gone_by}],\"home\":{ninth}},\"name\":\"Ada\",\"look\":\"curls\"}"
+}
+
+fn expect_ada_as_she_was(tab: BrowserTab) {
+  expect tab.is_visible("Ada at 9") and tab.is_visible("2 moves left")
+  expect tab.count(css(`.doorframe g[fill="#2f2320"]`)) == 1
+  expect (tab.attribute("Fiddle", "data-tip") else "").starts_with("Fiddle, on the apple crate.")
+  expect (tab.attribute("Old letters", "data-tip") else "").starts_with("Old letters, on the bed.")
+}
+
+test "a save from before the hallway opens as No. 1, and keeps its half-arranged year" {
+  tab = open_saved("childhood", save_from_before_the_hallway())
+  expect_ada_as_she_was(tab)
+  expect doors(tab) == ["No. 1 Open Ada at 9"]
+  expect_counts(tab, 7, 0)
+  tab.click("Start another childhood")
+  expect tab.is_visible("Wren at 1")
+  tab.reload()
+  hallway_view.open_childhood(tab, 1)
+  expect_ada_as_she_was(tab)
+}
+
+const one_lost = "A saved childhood couldn't be read, so it has been painted over."
+
+fn three_with_the_second_open() -> Hallway {
+  var three = hallway_of(["Ada", "Bo", "Cy"])
+  three.choose(2)
+  three
+}
+
+// The hallway's text, in which two of the second childhood's things share a shelf.
+fn with_the_second_damaged(whole: Hallway) -> Text {
+  own = json.encode(whole.kept[1])
+  json.encode(whole).replace(own, own.replace("alcove", "desk"))
+}
+
+fn saved_in(tab: BrowserTab) -> Hallway {
+  json.decode<Hallway>(tab.stored(:local, "hallway") else "")
+}
+
+test "a childhood that can't be read is painted over and set aside, and the others stay" {
+  three = three_with_the_second_open()
+  tab = open_saved("hallway", json.encode(three))
+  damaged = with_the_second_damaged(three)
+  tab.store(:local, "hallway", damaged)
+  tab.reload()
+  expect tab.is_visible(one_lost)
+  expect doors(tab) == ["No. 1 Ada at 2", "No. 3 Open Cy at 4"]
+  tab.click("Start another childhood")
+  expect doors(tab) == ["No. 1 Ada at 2", "No. 3 Cy at 4", "No. 4 Open Wren at 1"]
+  expect saved_in(tab).kept[..2] == [three.kept[0], three.kept[2]]
+  expect tab.stored(:local, "hallway.unread") == damaged
+  tab.reload()
+  expect tab.count(css(".toast")) == 0 and tab.is_visible("No. 4")
+}
+
+test "a tab that had read a childhood before it was damaged saves it again" {
+  three = three_with_the_second_open()
+  tab = open_saved("hallway", json.encode(three))
+  tab.store(:local, "hallway", with_the_second_damaged(three), is_heard: each(true, false))
+  hallway_view.start_another(tab)
+  expect tab.count(css(".toast")) == 0 and saved_in(tab).kept[..3] == three.kept
+}
+
+test "a tab doesn't save over what another has added to a hallway that's since been damaged" {
+  three = three_with_the_second_open()
+  tab = open_saved(
+    "hallway",
+    if each(true, false) { json.encode(three) } else { with_the_second_damaged(three) },
+  )
+  var later = copy three
+  later.choose(1)
+  later.change_open(open => open.game.pass_a_year())
+  damaged = with_the_second_damaged(later)
+  tab.store(:local, "hallway", damaged, is_heard: each(true, false))
+  tab.click("Let the year go by")
+  expect tab.count(css(".toast"), showing: "another tab") == 1
+  expect doors(tab) == ["No. 1 Open Ada at 3", "No. 3 Cy at 4"]
+  expect tab.stored(:local, "hallway.unread") == damaged
+}
+
+test "a damaged hallway doesn't bring back the save from before it" {
+  tab = open_saved("childhood", save_from_before_the_hallway())
+  tab.store(:local, "hallway", "?")
+  tab.reload()
+  expect doors(tab) == ["No. 2 Open Wren at 1"]
+}
+
+test "what's left of a damaged hallway can be played when it can't be saved" {
+  damaged = with_the_second_damaged(three_with_the_second_open())
+  tab = open_saved("hallway", damaged)
+  tab.set_storage_full(true)
+  pass_years(tab, 2)
+  expect tab.is_visible("Cy at 6") and tab.stored(:local, "hallway") == damaged
+}
