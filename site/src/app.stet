@@ -3,6 +3,7 @@ import widgets/toasts
 import widgets/tooltips
 import ./art/rooms { Wallpapers }
 import ./play
+import ./rules/hallway as hallway_rules { Hallway }
 import ./views/carrying { Carried }
 import ./views/doorframe { Doorframe }
 import ./views/ending { Farewell }
@@ -11,6 +12,9 @@ import ./views/house { House }
 import ./views/notebook { Notebook }
 import ./views/scene { Scene }
 import ./views/year { Year }
+
+// Nothing is painted over without asking.
+claim before Hallway.paint_over() { dialog.confirm returned true }
 
 view Page() {
   <div class="light" on.keydown.escape={play.put_down()}>

@@ -3,7 +3,6 @@ import test_tabs { BrowserTab, css, open_blank_tab, open_tab }
 import ./captions { forecast_line }
 import ./rules/childhood { moves_from }
 import ./rules/game { Game, game_after, save_of }
-import ./rules/hallway as hallway_rules { Hallway }
 import ./rules/house as plan { Home, Move }
 import ./rules/model { Event, Model }
 import ./rules/things { Thing }

@@ -180,6 +180,40 @@ pub proof fn one_more_year(homes: [Home], home: Home) {
   }
 }
 
+// The first years give the same memories, whatever comes after them.
+pub proof fn later_years_change_nothing(homes: [Home], count: Int) {
+  require 0 <= count <= homes.size <= last_age
+  claim if raised_in(homes) returns whole and raised_in(homes[..count]) returns early {
+    early.memories == whole.memories.filter(memory => memory.age <= count)
+  }
+
+  prove every i in 0..=count {
+    identical(
+      raised_in.given(homes).after(i).childhood,
+      raised_in.given(homes[..count]).after(i).childhood,
+    )
+  }
+
+  if raised_in(homes) returns _ { a_year_adds_only_its_own(homes, count, homes.size) }
+}
+
+proof fn a_year_adds_only_its_own(homes: [Home], count: Int, lived: Int) {
+  require 0 <= count <= lived <= homes.size <= last_age
+  require raised_in(homes) returns _
+  claim raised_in.given(homes).after(lived).childhood.memories.filter(memory => memory.age <= count)
+    == raised_in.given(homes).after(count).childhood.memories
+
+  now = raised_in.given(homes).after(lived).childhood
+  prove now.homes.size == lived
+  if lived > count {
+    a_year_adds_only_its_own(homes, count, lived - 1)
+    before = raised_in.given(homes).after(lived - 1).childhood
+    added = now.memories[before.memories.size..]
+    prove now.memories == before.memories + added
+    prove added.filter(memory => memory.age <= count).is_empty()
+  }
+}
+
 // What a parent counts on, in plain numbers that don't come from the rule of reach.
 pub proof fn a_high_shelf_is_safe(childhood: Childhood) {
   // No toddler gets at anything that's a meter and a half up, however the furniture is left.

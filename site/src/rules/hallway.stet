@@ -48,7 +48,9 @@ pub fn Hallway.new(first: Upbringing = Upbringing()) -> Hallway {
 pub fn Hallway.of(readable: [Kept], begun: Int, open: Int?) -> Hallway {
   claim result.begun >= begun
   claim if readable.size <= 12 {
-    every one in readable { any kept in result.kept { kept.upbringing == one.upbringing } }
+    every one in readable {
+      any kept in result.kept { kept.upbringing == one.upbringing }
+    }
   }
 
   var last = max(0, begun), kept = List<Kept>()

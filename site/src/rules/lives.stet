@@ -1,20 +1,43 @@
 // The childhoods in the hallway, as they were lived, and how a copy compares with its original.
-import ./childhood { Childhood, raised_in }
+import ./childhood { Childhood, later_years_change_nothing, raised_in }
 import ./combinations { Combination }
+import ./game { Game }
 import ./growth { Age }
 import ./hallway { Hallway, Kept }
+import ./memory { found_at }
 import ./things { Thing }
 
 pub data Life { kept: Kept, childhood: Childhood }
 
+pub spec fn is_in_order(lives: [Life]) -> Bool {
+  every i, later in lives {
+    every earlier in lives[..i] { earlier.kept.number < later.kept.number }
+  }
+}
+
 // Only the years gone by count, and not the one that's being arranged.
 pub fn lives_in(hallway: Hallway) -> List<Life> {
-  claim result.size == hallway.kept.size
+  claim result.size == hallway.kept.size and is_in_order(result)
   claim every i, life in result {
     life.kept == hallway.kept[i] and life.childhood.homes == hallway.kept[i].upbringing.game.years
   }
 
   hallway.kept.map(kept => Life { kept, childhood: raised_in(kept.upbringing.game.years) })
+}
+
+// A copy begins with exactly the original's earlier memories and first discoveries, and nothing
+// from that year or later.
+pub proof fn a_copy_has_only_the_earlier_years(game: Game, age: Age, thing: Thing) {
+  require age <= game.years.size
+  claim if raised_in(game.years) returns original
+      and raised_in(game.back_at(age).years) returns twin {
+    first = found_at(original.memories, thing)
+    twin.memories == original.memories.filter(memory => memory.age < age)
+      and found_at(twin.memories, thing)
+        == if first is some(found) and found < age { first } else { none }
+  }
+
+  later_years_change_nothing(game.years, age - 1)
 }
 
 // The childhood that this one was copied from, unless that has been painted over.

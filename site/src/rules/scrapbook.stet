@@ -2,33 +2,27 @@
 import ./combinations { Combination }
 import ./farewell { calling }
 import ./growth { Age, last_age }
-import ./lives { Life }
+import ./lives { Life, is_in_order }
 
 // Where a combination or a calling can be seen again. The number is a childhood's.
 pub data SeenCombination { key combination: Combination, number: Int, age: Age }
 pub data SeenCalling { key calling: Text, number: Int }
 
-spec fn is_in_order(lives: [Life]) -> Bool {
-  every i, later in lives {
-    every earlier in lives[..i] { earlier.kept.number < later.kept.number }
-  }
-}
-
 spec fn has_made(life: Life, combination: Combination) -> Bool {
   any memory in life.childhood.memories { memory.combination == combination }
 }
 
-pub fn combinations_seen(lives: [Life]) -> List<SeenCombination> {
-  claim result.all_distinct(seen => seen.combination)
-
-  // Each is in the childhood that it opens, at that age.
-  claim every seen in result {
-    any life in lives {
-      life.kept.number == seen.number and any memory in life.childhood.memories {
-        memory.combination == seen.combination and memory.age == seen.age
-      }
+spec fn opens_its_scene(lives: [Life], seen: SeenCombination) -> Bool {
+  any life in lives {
+    life.kept.number == seen.number and any memory in life.childhood.memories {
+      memory.combination == seen.combination and memory.age == seen.age
     }
   }
+}
+
+pub fn combinations_seen(lives: [Life]) -> List<SeenCombination> {
+  claim result.all_distinct(seen => seen.combination)
+  claim every seen in result { opens_its_scene(lives, seen) }
 
   // Whatever has been lived is there, and opens the lowest-numbered childhood that has it.
   claim every life in lives {
@@ -41,10 +35,31 @@ pub fn combinations_seen(lives: [Life]) -> List<SeenCombination> {
     }
   }
 
-  Combination.all.filter_map(combination => first_to_make(lives, combination))
+  var found = List<SeenCombination>()
+  for at, combination in Combination.all {
+    invariant every seen in found { Int(seen.combination) < at }
+    invariant found.all_distinct(seen => seen.combination)
+    invariant every earlier: Combination {
+      if Int(earlier) < at and first_to_make(lives, earlier) is some(seen) { found.has(seen) }
+    }
+
+    if first_to_make(lives, combination) is some(seen) { found.push(seen) }
+  }
+
+  found
 }
 
 fn first_to_make(lives: [Life], combination: Combination) -> SeenCombination? {
+  claim if result is some(seen) {
+    seen.combination == combination and opens_its_scene(lives, seen)
+  }
+
+  claim every life in lives {
+    if is_in_order(lives) and has_made(life, combination) {
+      result is some(seen) and seen.number <= life.kept.number
+    }
+  }
+
   for life in lives {
     memory =
       life.childhood.memories.first_where(one => one.combination == combination) else continue
