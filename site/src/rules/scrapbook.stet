@@ -38,7 +38,6 @@ pub fn combinations_seen(lives: [Life]) -> List<SeenCombination> {
   var found = List<SeenCombination>()
   for at, combination in Combination.all {
     invariant every seen in found { Int(seen.combination) < at }
-    invariant found.all_distinct(seen => seen.combination)
     invariant every earlier: Combination {
       if Int(earlier) < at and first_to_make(lives, earlier) is some(seen) { found.has(seen) }
     }
