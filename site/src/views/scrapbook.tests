@@ -1,5 +1,9 @@
+import json
 import test_tabs { BrowserTab, css, open_tab }
-import ./hallway { do_differently, doors, paint_over, read_in_hallway }
+import ../art/child { Look }
+import ../rules/childhood { moves_from }
+import ../rules/hallway as hallway_rules { Hallway }
+import ./hallway { do_differently, doors, open_saved, paint_over, read_in_hallway }
 import ./house { pass_years, shelve }
 
 with test_tabs
@@ -105,4 +109,41 @@ test "what hasn't been seen is an empty blank, after all that has" {
   expect tab.count(css(".combinations [data-thing=shell], .combinations [data-thing=radio]")) == 2
   expect tab.count(css(".combinations li:first-child ~ .blank:empty")) == 37
   expect tab.count(css(".callings .blank:empty")) == 15
+}
+
+// The largest hallway: twelve whole childhoods, in each year of which three things were moved.
+fn twelve_grown() -> Hallway {
+  var twelve = Hallway()
+  for seed in 0..12 {
+    if seed > 0 { expect twelve.start_another() }
+    for moves in moves_from(seed) {
+      twelve.change_open(open => {
+        open.look = Look.all[seed % 4]
+        for move in moves { _ = open.game.rearrange(move) }
+        open.game.pass_a_year()
+      })
+    }
+  }
+
+  twelve
+}
+
+test "every entry in the largest scrapbook opens a scene or a note that has it" {
+  set_time_limit(240s)
+  tab = open_saved("hallway", json.encode(twelve_grown()))
+  headings = read_in_hallway(tab, ".combinations strong")
+  callings = read_in_hallway(tab, ".callings button")
+  expect_counts(tab, headings.size, callings.size)
+  expect headings.size > 30 and callings.size > 4
+  for i, heading in headings {
+    tab.click("Hallway")
+    tab.click(css(".combinations li:nth-child({i + 1}) button"))
+    expect tab.texts(css(".sequel h4")).has(heading)
+    tab.click("Carry on")
+  }
+
+  for line in callings {
+    choose(tab, line)
+    expect tab.has_text(css("#calling"), line.replace("Off to", "off to"))
+  }
 }
