@@ -69,6 +69,7 @@ p {
 @media (max-width: 40rem) {
   .doorframe {
     position: relative;
+    top: 0;
     justify-self: center;
     width: 16rem;
   }

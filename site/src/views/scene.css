@@ -133,7 +133,7 @@ h4 {
   }
 
   footer .ghost { flex: 1 0 40% }
-  footer .primary { flex: 1 }
-  .redo { margin: 0 }
+  footer .primary,
+  .redo { flex: auto; margin: 0; padding-inline: 0.5rem }
   .redo :global(svg) { display: none }
 }
