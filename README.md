@@ -4,7 +4,8 @@ Raise a child by deciding what goes on which shelf. Each year you may move three
 house. The child grows, climbs, and investigates whatever is below the dashed line. A thing means
 something different at two, five, eleven and fifteen, and pairs of discoveries turn into interests,
 fears and awkward questions. After eighteen years you have a note on the kitchen table, and a
-doorframe whose pencil marks each open a scene.
+doorframe whose pencil marks each open a scene. The hallway keeps your doorframes, and any year can
+be done differently.
 
 It's a web page of HTML and SVG, written in Stet. Stet's pages are experimental, and this one has
 been tried only in Chromium.
@@ -45,9 +46,14 @@ been tried only in Chromium.
 - The scrapbook has each combination from the years gone by in the childhoods that are kept, and
   each calling from their notes. Choosing one opens the lowest-numbered childhood that has it, at
   that scene or the note. The blanks all come last, so that their places give nothing away.
-- A save from before the hallway opens as No. 1.
+- A save from before the hallway opens as No. 1. From your first step, the hallway is saved apart
+  from it. So a tab that still has the old page open can't harm the hallway, and what's played in
+  that tab doesn't reach it.
 - If a saved childhood can't be read, the page says so, sets its text aside, and treats it as
-  painted over. The others stay.
+  painted over. The others stay. If it was the only one, the new one takes the next number.
+- A tab that had read a childhood before it was damaged keeps it, and saves it again at its next
+  step. That step is refused, and the childhood lost, if what's left shows that another tab has
+  played since.
 
 ## How the child behaves
 
@@ -147,12 +153,28 @@ own numbers, and calls none of the code that it judges.
 - **The grown child always takes something from home,** and it's a thing that they found, don't
   fear, and can reach in the house as it was at 18.
 
+These hold for every hallway. They're in hallway.stet, lives.stet and scrapbook.stet.
+
+- **Nothing that you do with one childhood changes another's years, house, name or look.** Playing
+  changes only the open one, and opening, starting and copying change none. Only painting over
+  removes one, it removes no other, and the page never does it without a yes to a question. Losing
+  one to a damaged save is another matter, which is described below.
+- **There are never more than twelve, one is always open, and a number is never reused.** Adding one
+  is refused just when there are twelve. Painting over the open one opens the highest-numbered, or a
+  new one if none is left.
+- **A copy begins with exactly the original's earlier memories and first discoveries,** and nothing
+  from that year or later. It has the same name and look, and the house as it was for that year.
+- **A copy parts in the first year that both have lived differently,** as described above.
+- **The scrapbook has a combination or a calling if, and only if, a kept childhood has lived it.**
+  Each is there once, and points to the lowest-numbered childhood that has it, and a combination to
+  its year too. A calling takes all eighteen years. Which calling a childhood gives is only tested.
+
 ### Checked as the page runs
 
-A save is tested as it's loaded. If it has two things on a shelf, more than eighteen years, or any
-year that moved more than three things, the page says that it couldn't be read, and starts a new
-game. At the next save, the old text is set aside in the browser's storage, under
-`childhood.unread`.
+A save is tested as it's loaded. A childhood can't be read if it has two things on a shelf, more
+than eighteen years, or any year that moved more than three things. At the next save, the whole of
+the damaged text is set aside in the browser's storage, in place of any that was set aside before.
+That's under `hallway.unread`, or `childhood.unread` for a save from before the hallway.
 
 ### Where the proofs stop
 
@@ -168,9 +190,13 @@ game. At the next save, the old text is set aside in the browser's storage, unde
 - That the right story is told, and when it brings in a second thing, are only tested too. Working
   out a childhood is proved not to panic, unless a mark names a thing that doesn't exist, and a test
   reads every mark.
+- **Finding the childhoods in a damaged save is only tested,** by changing or dropping each
+  character of one in turn. It's proved that all of those that are found are kept, up to twelve. If
+  the count of childhoods begun is itself damaged, a number that was painted over may come again.
 - **Everything that's drawn or clicked is only tested:** that the page passes the rules the right
   values and shows their answers, the lines of reach, the marks, the notebook and its order, the
-  pictures, what's said of each thing and of a quiet year, dragging, saving, and two tabs at once.
+  pictures, the hallway, the scrapbook's blanks, what's said of each thing and of a quiet year,
+  dragging, saving, and two tabs at once.
   So is the rest of what the note says, including which thing is the dearest, and whether the child
   has worked out who the other child was.
 
@@ -179,6 +205,8 @@ game. At the next save, the old text is set aside in the browser's storage, unde
 site/src/rules/model.tests is a second, plain child, written from this README. Drawn childhoods are
 compared with it year by year, and so are 200 fixed ones that between them make every combination.
 It also checks the note, and what the notebook, the sparkles and the scenes show in 36 games.
+scrapbook.tests, beside it, has a plain hallway of those children, which checks the real one, its
+partings and its scrapbook through drawn sittings.
 
 A saved childhood is worked out afresh from its arrangements, so a change to how the child behaves
 would retell it. The rule against that is only tested, by comparing 200 childhoods with a record of
@@ -190,11 +218,12 @@ what was picked up and combined in them.
 |-|-|
 | rules/ | The rules, their proofs and the child's prose, with no vars or views |
 | art/ | The drawings, in centimeters |
-| views/ | The house, the doorframe, the scenes and the rest of the page |
+| views/ | The house, the doorframe, the scenes, the hallway and the rest of the page |
 | play.stet | The state, and saving it |
 | captions.stet | What the page tells the parent |
 
 The page uses Stet's look, dialog, toasts, tooltips and icons, and the dragging helper from
 extra/sortable. It leaves `Sortable` itself, since shelves are places in a drawing and not rows in a
 list. It leaves extra/zoomable, since the rooms stack on a phone and panning would compete with
-dragging, and extra/undo, since putting a thing back already returns its move.
+dragging, and extra/undo, since putting a thing back already returns its move. The hallway and the
+scrapbook are lists of pictures, with nothing to sort or filter, so they aren't tables.
