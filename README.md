@@ -29,6 +29,8 @@ been tried only in Chromium.
 - Tabs share the hallway, and which childhood is open. If another tab has changed either since you
   looked, or since you were asked about painting over, your step is refused. The page says so, and
   shows the game as it now is.
+- On a phone, a finished game's doorframe is drawn straight after the note. Tab follows that order
+  only in browsers that have CSS `reading-flow`.
 
 ## The hallway
 
@@ -54,6 +56,26 @@ been tried only in Chromium.
 - A tab that had read a childhood before it was damaged keeps it, and saves it again at its next
   step. That step is refused, and the childhood lost, if what's left shows that another tab has
   played since.
+
+## Same as last time
+
+- In a copy, the year's controls have a line such as "Last time: fiddle to the apple crate, stool to
+  the study." It lists what the copy's own original had in a different place that year from the year
+  before. Things come in the notebook's order, then the stool, then the stepladder.
+- "Same as last time" puts those in those places, and everything else stays where it is. The year
+  doesn't go by. The button is disabled when all that's listed is already in place.
+- There's no line or button if the childhood isn't a copy, its original has been painted over, or
+  that year hasn't yet gone by in the original.
+
+The ticket leaves three cases open, so these are for the owner to confirm.
+
+- **One of the shelves has something on it that isn't listed.** Two things can't share a shelf, and
+  a swap would undo one of your own changes. So the button moves nothing, and says what's in the way.
+- **With your own moves, it would come to more than three.** The limit holds, so the button moves
+  nothing, and says why. In both cases you can make room and press it again, or make the moves that
+  you want by hand.
+- **A copy gets ahead of its original.** There's no button in those years, so if the original is
+  then played on with moves of its own, the two may part, though you moved nothing in the copy.
 
 ## How the child behaves
 
