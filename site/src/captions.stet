@@ -3,7 +3,7 @@ import ./rules/combinations { Outcome }
 import ./rules/curiosity { is_done_with }
 import ./rules/forecast { Forecast }
 import ./rules/growth { Age, age_to_reach, next_stage_begins, stage_at }
-import ./rules/house { Furniture, Home }
+import ./rules/house { Furniture, Home, Move }
 import ./rules/meaning { meaning_of }
 import ./rules/memory { Memory, found_at }
 import ./rules/mind { is_afraid_of }
@@ -69,6 +69,18 @@ pub fn forecast_line(forecast: Forecast) -> Text {
     :too_late => "Too late to lift."
     :not_before(age) => "Not before {age}."
     :another_first => "Another worry has to lift first."
+  }
+}
+
+pub fn last_time_line(moves: [Move]) -> Text {
+  if moves.is_empty() { return "Last time: nothing moved." }
+  "Last time: {moves.map(move_in_words).join(", ")}."
+}
+
+fn move_in_words(move: Move) -> Text {
+  match move {
+    :shelve(thing, shelf) => "{thing.label} to the {shelf.label}"
+    :carry(furniture, room) => "{furniture.label} to the {room.label}"
   }
 }
 

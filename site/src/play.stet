@@ -10,6 +10,7 @@ import ./rules/game { Game }
 import ./rules/growth { Age }
 import ./rules/hallway as hallway_rules { Hallway, Kept, Upbringing }
 import ./rules/house { Movable, Move }
+import ./rules/last_time { moves_last_time }
 import ./rules/salvage { Remains, remains_of }
 
 pub const default_name = "Wren"
@@ -56,6 +57,9 @@ pub live past = raised_in(@years)
 
 // What the year would bring if it went by now.
 pub live coming = @past.next_year(@home)
+
+// What this childhood's original moved in the same year.
+pub live last_moves = moves_last_time(@hallway)
 
 pub live look = @hallway.opened().look
 pub live typed_name = @hallway.opened().name

@@ -67,6 +67,13 @@ pub fn Game.back_at(self, age: Age) -> Game {
   Game { years: @years[..age - 1], home: @years[age - 1] }
 }
 
+// What was moved for the year at this age.
+pub fn Game.moves_at(self, age: Age) -> List<Move> {
+  require age <= @years.size
+
+  @years[age - 1].moves_since(latest(@years[..age - 1]))
+}
+
 spec fn has_moved(movable: Movable, before: Home, after: Home) -> Bool {
   match movable {
     :thing(thing) => before.shelf_of(thing) != after.shelf_of(thing)

@@ -89,6 +89,12 @@ pub fn Hallway.opened(self) -> read Upbringing {
   @kept[@place_of_open()].upbringing
 }
 
+// The childhood that the open one was copied from, unless that has been painted over.
+pub fn Hallway.original(self) -> read Kept? {
+  copied_from = @kept[@place_of_open()].copied_from
+  @kept.first_where(one => copied_from == one.number)
+}
+
 pub fn Hallway.change_open(edit self, change: pure fn(edit Upbringing)) {
   claim @open == old @open and @kept.size == old @kept.size
   claim every i, one in old @kept {

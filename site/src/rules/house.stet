@@ -123,3 +123,11 @@ pub fn Home.changes_since(self, earlier: Home) -> Int {
   Thing.all.count(thing => @shelf_of(thing) != earlier.shelf_of(thing))
     + Furniture.all.count(furniture => @room_of(furniture) != earlier.room_of(furniture))
 }
+
+// Each thing and piece of furniture that isn't where it was, with the place that it has gone to.
+pub fn Home.moves_since(self, earlier: Home) -> List<Move> {
+  things = Thing.all.filter(thing => @shelf_of(thing) != earlier.shelf_of(thing))
+  pieces = Furniture.all.filter(piece => @room_of(piece) != earlier.room_of(piece))
+  things.map(thing => Move.shelve(thing, @shelf_of(thing)))
+    + pieces.map(piece => Move.carry(piece, @room_of(piece)))
+}

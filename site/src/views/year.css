@@ -40,6 +40,8 @@ h2 {
 
 .hand p { margin: 0 }
 
+.last-time p { margin: 0 }
+
 .moves {
   display: flex;
   justify-content: space-between;

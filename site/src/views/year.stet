@@ -1,8 +1,9 @@
 // The year that's being arranged, and its controls.
-import ../captions { advice_at, capitalized, furniture_status, thing_status }
+import ../captions { advice_at, capitalized, furniture_status, last_time_line, thing_status }
 import ../play
 import ../rules/game { moves_a_year }
 import ../rules/growth { height_at, stretch_at }
+import ../rules/house { Move }
 import ../rules/reach { gap_to, just_out_of_reach }
 import ./welcome { Welcome }
 
@@ -46,6 +47,7 @@ view Controls() {
 
   <div class="controls" id="controls">
     <div class="hand" role="status"><Hand/></div>
+    if play.last_moves is some(moves) { <LastTime moves={moves}/> }
     <div class="moves">
       <span id="moves-left">"{@moves_left.with_noun("move", "moves")} left"</span>
       <button
@@ -57,6 +59,12 @@ view Controls() {
       </button>
     </div>
     <button class="primary" on.click={play.pass_a_year()}>"Let the year go by"</button>
+  </div>
+}
+
+view LastTime(moves: List<Move>) {
+  <div class="last-time">
+    <p id="last-time">{last_time_line(moves)}</p>
   </div>
 }
 

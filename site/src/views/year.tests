@@ -1,5 +1,8 @@
-import test_tabs { css, open_tab }
-import ./house { shelve }
+import json
+import test_tabs { BrowserTab, css, open_tab }
+import ../rules/hallway as hallway_rules { Hallway }
+import ./hallway { do_differently, open_childhood, open_saved, paint_over }
+import ./house as house_view { pass_years, shelve }
 
 with test_tabs
 
@@ -38,4 +41,52 @@ test "the name and the look are kept, and a blank name gets a default" {
   tab.click("Dark curls")
   tab.reload()
   expect tab.is_visible("Émile at 1") and tab.attribute("Dark curls", "aria-pressed") == "true"
+}
+
+// No. 1 is at 11, and the matches have just been moved.
+fn open_number_one() -> BrowserTab {
+  moves: List<(Int, Move)> = [
+    (7, :shelve(:letters, :bed)), (8, :shelve(:fiddle, :crate)), (8, :carry(:stool, :study)),
+    (10, :shelve(:radio, :mantel)), (10, :carry(:ladder, :kitchen)),
+    (11, :shelve(:matches, :ledge)),
+  ]
+  var hallway = Hallway()
+  for (age, move) in moves {
+    hallway.change_open(open => {
+      while open.game.age() < age { open.game.pass_a_year() }
+      _ = open.game.rearrange(move)
+    })
+  }
+
+  open_saved("hallway", json.encode(hallway))
+}
+
+fn last_time(tab: BrowserTab) -> Text? { tab.texts(css("#last-time")).first() }
+
+test "a copy says what its own original moved, in each year that has gone by there" {
+  set_time_limit(120s)
+  tab = open_number_one()
+  expect last_time(tab) is none
+  do_differently(tab, 7)
+  tab.click("Put everything back")
+  shelve(tab, "Telescope", "armchair")
+  for line in [
+    "Last time: old letters to the bed.",
+    "Last time: fiddle to the apple crate, stool to the study.",
+    "Last time: nothing moved.",
+    "Last time: radio to the mantelpiece, clock to the cabinet, stepladder to the kitchen.",
+  ] {
+    expect last_time(tab) == line
+    pass_years(tab, 1)
+  }
+
+  expect last_time(tab) is none
+  open_childhood(tab, 1)
+  pass_years(tab, 1)
+  open_childhood(tab, 2)
+  expect last_time(tab) == "Last time: matches to the picture ledge."
+  do_differently(tab, 7)
+  expect last_time(tab) == "Last time: telescope to the armchair."
+  paint_over(tab, 2)
+  expect last_time(tab) is none
 }
