@@ -44,7 +44,7 @@ test "agreeing to paint over one childhood doesn't erase the one that has replac
   expect one.is_visible("Bo at 3") and other.is_visible("Bo at 3")
 }
 
-type Deed = name | look | move | put_back | pass_a_year | paint_over | start_another | choose | redo
+type Deed = name | look | move | put_back | pass_a_year | paint_over | start_another | choose | redo | repeat
 
 fn carry_out(tab: BrowserTab, deed: Deed) {
   match deed {
@@ -57,6 +57,7 @@ fn carry_out(tab: BrowserTab, deed: Deed) {
     :start_another => start_another(tab)
     :choose => open_childhood(tab, 1)
     :redo => do_differently(tab, 1)
+    :repeat => tab.click("Same as last time")
   }
 }
 
@@ -71,6 +72,13 @@ test "a tab changes the save only if it's showing it, and otherwise catches up" 
   tab = open_tab("/")
   if deed is :paint_over | :redo { pass_years(tab, 1) }
   if deed == :choose { start_another(tab) }
+  if deed == :repeat {
+    shelve(tab, "Clock", "armchair")
+    pass_years(tab, 1)
+    do_differently(tab, 1)
+    tab.click("Put everything back")
+  }
+
   shelve(tab, "Fiddle", "bed")
   shown = tab.stored(:local, "hallway") else panic("a move is saved")
   (saved, heading) = each([

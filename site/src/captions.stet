@@ -2,6 +2,7 @@
 import ./rules/combinations { Outcome }
 import ./rules/curiosity { is_done_with }
 import ./rules/forecast { Forecast }
+import ./rules/game { Obstacle }
 import ./rules/growth { Age, age_to_reach, next_stage_begins, stage_at }
 import ./rules/house { Furniture, Home, Move }
 import ./rules/meaning { meaning_of }
@@ -81,6 +82,13 @@ fn move_in_words(move: Move) -> Text {
   match move {
     :shelve(thing, shelf) => "{thing.label} to the {shelf.label}"
     :carry(furniture, room) => "{furniture.label} to the {room.label}"
+  }
+}
+
+pub fn obstacle_notice(obstacle: Obstacle) -> Text {
+  match obstacle {
+    :in_the_way(thing, shelf) => "Nothing was moved. The {shelf.label} is taken by the {thing.label}."
+    :too_many_moves => "Nothing was moved. With your own moves, that would make more than three."
   }
 }
 

@@ -4,13 +4,13 @@ import storage
 import widgets/dialog
 import widgets/toasts
 import ./art/child { Look }
-import ./captions { loss_notice }
+import ./captions { loss_notice, obstacle_notice }
 import ./rules/childhood { raised_in }
 import ./rules/game { Game }
 import ./rules/growth { Age }
 import ./rules/hallway as hallway_rules { Hallway, Kept, Upbringing }
 import ./rules/house { Movable, Move }
-import ./rules/last_time { moves_last_time }
+import ./rules/last_time { do_as_last_time, moves_last_time }
 import ./rules/salvage { Remains, remains_of }
 
 pub const default_name = "Wren"
@@ -164,6 +164,14 @@ pub fn rearrange(move: Move) {
 pub fn put_everything_back() {
   put_down()
   change_open(open => open.game.put_everything_back())
+}
+
+// A tab that's behind is told so, since what it sees in the way may have gone.
+pub fn repeat_last_time() {
+  put_down()
+  obstacle = @current.obstacle_to(@last_moves else return)
+  if not change(@hallway, saved => do_as_last_time(edit saved)) { return }
+  if obstacle is some(reason) { toasts.show(obstacle_notice(reason)) }
 }
 
 pub fn pass_a_year() {

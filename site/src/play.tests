@@ -52,7 +52,7 @@ fn with_the_second_damaged(whole: Hallway) -> Text {
   json.encode(whole).replace(own, own.replace("alcove", "desk"))
 }
 
-fn saved_in(tab: BrowserTab) -> Hallway {
+pub fn saved_in(tab: BrowserTab) -> Hallway {
   json.decode<Hallway>(tab.stored(:local, "hallway") else "")
 }
 

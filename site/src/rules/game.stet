@@ -1,7 +1,7 @@
 // The parent's side of things: the years that have gone by, and the one that's being arranged.
 import json { Json }
 import ./growth { Age, last_age }
-import ./house { Furniture, Home, Movable, Move }
+import ./house { Furniture, Home, Movable, Move, Shelf }
 import ./things { Thing }
 
 pub const moves_a_year = 3
@@ -44,6 +44,30 @@ pub fn Game.rearrange(edit self, move: Move) -> Bool {
   if not @allows(move) { return false }
   @home.apply(move)
   true
+}
+
+pub type Obstacle = in_the_way(Thing, Shelf) | too_many_moves
+
+fn all_moved(home: Home, moves: [Move]) -> Home {
+  var after = copy home
+  for move in moves { after.apply(move) }
+
+  after
+}
+
+// Why these moves can't be made together. Only where things end up counts, so one of them may take
+// a shelf that another leaves.
+pub fn Game.obstacle_to(self, moves: [Move]) -> Obstacle? {
+  if @home.in_the_way_of(moves) is some(thing) { return :in_the_way(thing, @home.shelf_of(thing)) }
+  if all_moved(@home, moves).changes_since(latest(@years)) > moves_a_year { return :too_many_moves }
+  none
+}
+
+// Makes all of these moves, or none of them.
+pub fn Game.rearrange_all(edit self, moves: [Move]) {
+  require not @is_over()
+
+  if @obstacle_to(moves) is none { @home = all_moved(@home, moves) }
 }
 
 pub fn Game.put_everything_back(edit self) {

@@ -60,6 +60,13 @@ pub fn Movable.name(self) -> Text {
 
 pub type Move = shelve(Thing, Shelf) | carry(Furniture, Room)
 
+pub fn Move.movable(self) -> Movable {
+  match self {
+    :shelve(thing, _) => :thing(thing)
+    :carry(furniture, _) => :furniture(furniture)
+  }
+}
+
 // The arrays are in the order of Thing's and Furniture's cases.
 pub type Home { shelves: [Shelf; 14], rooms: [Room; 2] }
   // No two things share a shelf.
@@ -86,6 +93,21 @@ pub fn Home.room_of(self, furniture: Furniture) -> Room { @rooms[Int(furniture)]
 
 pub fn Home.thing_on(self, shelf: Shelf) -> Thing? {
   Thing.all.first_where(thing => @shelf_of(thing) == shelf)
+}
+
+pub fn Home.is_in_place(self, move: Move) -> Bool {
+  match move {
+    :shelve(thing, shelf) => @shelf_of(thing) == shelf
+    :carry(furniture, room) => @room_of(furniture) == room
+  }
+}
+
+// A thing that has none of these moves, but is on a shelf that one of them needs.
+pub fn Home.in_the_way_of(self, moves: [Move]) -> Thing? {
+  Thing.all.first_where(thing => {
+    moves.all(move => move.movable() != :thing(thing))
+      and moves.any(move => move is :shelve(_, shelf) and shelf == @shelf_of(thing))
+  })
 }
 
 // A thing that's put on a full shelf changes places with what was there.

@@ -1,4 +1,4 @@
-// The moves that a copy's original made in the year that's being arranged.
+// The moves that a copy's original made in the year that's being arranged, and making them again.
 import ./hallway { Hallway }
 import ./house { Move }
 
@@ -8,4 +8,9 @@ pub fn moves_last_time(hallway: Hallway) -> List<Move>? {
   age = hallway.opened().game.years.size + 1
   if age > original.years.size { return none }
   original.moves_at(age)
+}
+
+pub fn do_as_last_time(edit hallway: Hallway) {
+  moves = moves_last_time(hallway) else return
+  hallway.change_open(open => open.game.rearrange_all(moves))
 }

@@ -1,5 +1,6 @@
 import ./game { game_after }
 import ./hallway { Upbringing }
+import ./house { Shelf }
 
 // No. 1 made these moves at these ages, and is over. No. 2 is its copy from this age, and is open.
 pub fn copied_at(age: Int, moves: [(Int, Move)]) -> Hallway {
@@ -29,4 +30,48 @@ test "a copy that's over has no last time" {
   var hallway = copied_at(18, [(18, :shelve(:fiddle, :bed))])
   hallway.change_open(open => open.game.pass_a_year())
   expect moves_last_time(hallway) is none
+}
+
+fn arrange(edit hallway: Hallway, moves: [Move]) {
+  hallway.change_open(open => {
+    open.game.put_everything_back()
+    for move in moves { _ = open.game.rearrange(move) }
+  })
+}
+
+test "one of last time's things may take the shelf that another leaves" {
+  // The first of these goes round in a ring, and the others are a chain in each order.
+  moves: List<Move> = each([
+    [:shelve(:fiddle, :mantel), :shelve(:clock, :cabinet)],
+    [:shelve(:clock, :bed), :shelve(:fiddle, :mantel), :carry(:stool, :study)],
+    [:shelve(:fiddle, :bed), :shelve(:clock, :wardrobe), :carry(:stool, :study)],
+  ])
+  var hallway = copied_at(1, moves.map(move => (1, move)))
+  before = copy hallway
+  expect hallway.opened().game.moves_left() == 0
+  arrange(edit hallway, [])
+  do_as_last_time(edit hallway)
+  expect hallway == before
+}
+
+test "a listed thing goes to its place from wherever I've put it, even another's place" {
+  var hallway = copied_at(1, [(1, :shelve(:fiddle, :bed)), (1, :shelve(:clock, :crate))])
+  before = copy hallway
+  arrange(edit hallway, [:shelve(:fiddle, each(Shelf.crate, Shelf.ledge)), :shelve(:clock, :bed)])
+  do_as_last_time(edit hallway)
+  expect hallway == before
+}
+
+test "a move that gives one back makes room for the rest" {
+  var hallway = copied_at(1, [
+    (1, :shelve(:clock, :bed)), (2, :shelve(:fiddle, :crate)), (2, :shelve(:clock, :mantel)),
+  ])
+  arrange(edit hallway, [])
+  hallway.change_open(open => open.game.pass_a_year())
+  arrange(edit hallway, [:shelve(:clock, :bed), :carry(:stool, :study), :carry(:ladder, :study)])
+  expect hallway.opened().game.moves_left() == 0
+  do_as_last_time(edit hallway)
+  game = hallway.opened().game
+  expect (game.home.shelf_of(:fiddle), game.home.shelf_of(:clock)) == (:crate, :mantel)
+  expect game.home.room_of(:stool) == :study and game.moves_left() == 0
 }

@@ -63,8 +63,18 @@ view Controls() {
 }
 
 view LastTime(moves: List<Move>) {
+  live is_done = moves.all(move => play.home.is_in_place(move))
+
   <div class="last-time">
     <p id="last-time">{last_time_line(moves)}</p>
+    <button
+      class="small"
+      aria-describedby="last-time"
+      disabled={@is_done}
+      on.click={play.repeat_last_time()}
+    >
+      "Same as last time"
+    </button>
   </div>
 }
 

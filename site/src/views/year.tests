@@ -1,7 +1,8 @@
 import json
 import test_tabs { BrowserTab, css, open_tab }
+import ../play { saved_in }
 import ../rules/hallway as hallway_rules { Hallway }
-import ./hallway { do_differently, open_childhood, open_saved, paint_over }
+import ./hallway { do_differently, doors, open_childhood, open_saved, paint_over }
 import ./house as house_view { pass_years, shelve }
 
 with test_tabs
@@ -44,7 +45,7 @@ test "the name and the look are kept, and a blank name gets a default" {
 }
 
 // No. 1 is at 11, and the matches have just been moved.
-fn open_number_one() -> BrowserTab {
+fn number_one() -> Hallway {
   moves: List<(Int, Move)> = [
     (7, :shelve(:letters, :bed)), (8, :shelve(:fiddle, :crate)), (8, :carry(:stool, :study)),
     (10, :shelve(:radio, :mantel)), (10, :carry(:ladder, :kitchen)),
@@ -58,35 +59,168 @@ fn open_number_one() -> BrowserTab {
     })
   }
 
-  open_saved("hallway", json.encode(hallway))
+  hallway
 }
 
-fn last_time(tab: BrowserTab) -> Text? { tab.texts(css("#last-time")).first() }
+fn open_number_one() -> BrowserTab { open_saved("hallway", json.encode(number_one())) }
 
-test "a copy says what its own original moved, in each year that has gone by there" {
+const same = "Same as last time"
+
+// The line and the button come and go together.
+fn last_time(tab: BrowserTab) -> Text? {
+  lines = tab.texts(css("#last-time"))
+  expect tab.count(same) == lines.size
+  lines.first()
+}
+
+// Where each of these is, as its tooltip says.
+fn places(tab: BrowserTab, names: [Str]) -> List<Text> {
+  names.map(name => {
+    tip = tab.attribute(name, "data-tip") else panic("it has a tooltip")
+    Text((tip.cut('.').0).strip_prefix("{name}, ") else panic("that begins with its name"))
+  })
+}
+
+fn eyeing(tab: BrowserTab) -> Text { tab.texts(css("#eyeing"))[0] }
+
+test "a copy makes its own original's moves, in each year that has gone by there" {
   set_time_limit(120s)
   tab = open_number_one()
   expect last_time(tab) is none
   do_differently(tab, 7)
+  expect last_time(tab) == "Last time: old letters to the bed."
+  expect tab.is_visible("2 moves left") and tab.is_disabled(same)
+  tab.click("Put everything back")
+  tab.click(same)
+  expect places(tab, ["Old letters"]) == ["on the bed"] and tab.is_visible("2 moves left")
+  expect tab.is_visible("Wren at 7") and eyeing(tab) == "Old letters, photograph"
+
+  // My own change lives on.
   tab.click("Put everything back")
   shelve(tab, "Telescope", "armchair")
-  for line in [
-    "Last time: old letters to the bed.",
-    "Last time: fiddle to the apple crate, stool to the study.",
-    "Last time: nothing moved.",
-    "Last time: radio to the mantelpiece, clock to the cabinet, stepladder to the kitchen.",
-  ] {
-    expect last_time(tab) == line
-    pass_years(tab, 1)
+  pass_years(tab, 1)
+  expect eyeing(tab) == "Paintbox, clock"
+  tab.click(same)
+  for is_reloaded in [false, true] {
+    if is_reloaded { tab.reload() }
+    expect last_time(tab) == "Last time: fiddle to the apple crate, stool to the study."
+    expect tab.is_visible("1 move left") and eyeing(tab) == "Fiddle, paintbox"
+    expect tab.count(css(`#room-kitchen .sparkles[transform="translate(34 -28)"]`)) == 1
+    expect places(tab, ["Fiddle", "Stool", "Telescope", "Old letters"])
+      == ["on the apple crate", "in the study", "on the armchair", "on the top of the bookcase"]
   }
 
-  expect last_time(tab) is none
+  // So does one that I've made this year.
+  tab.click("Put everything back")
+  shelve(tab, "Atlas", "shelf over the bed")
+  tab.click(same)
+  expect tab.is_visible("0 moves left")
+  expect places(tab, ["Fiddle", "Stool", "Atlas"])
+    == ["on the apple crate", "in the study", "on the shelf over the bed"]
+
+  pass_years(tab, 1)
+  expect last_time(tab) == "Last time: nothing moved." and tab.is_disabled(same)
+  pass_years(tab, 1)
+  expect last_time(tab)
+    == "Last time: radio to the mantelpiece, clock to the cabinet, stepladder to the kitchen."
+  tab.click(same)
+  expect tab.is_visible("0 moves left") and eyeing(tab) == "Matches, toolbox"
+  expect places(tab, ["Radio", "Clock", "Stepladder"])
+    == ["on the mantelpiece", "on the cabinet", "in the kitchen"]
+
+  // The year at 11 hasn't gone by in the original, until it's let go by.
+  pass_years(tab, 1)
+  expect tab.is_visible("Wren at 11") and last_time(tab) is none
   open_childhood(tab, 1)
+  expect saved_in(tab).kept[0] == number_one().kept[0]
   pass_years(tab, 1)
   open_childhood(tab, 2)
   expect last_time(tab) == "Last time: matches to the picture ledge."
+
+  // A copy of a copy never goes by No. 1.
   do_differently(tab, 7)
   expect last_time(tab) == "Last time: telescope to the armchair."
   paint_over(tab, 2)
-  expect last_time(tab) is none
+  expect tab.is_visible("No. 3") and last_time(tab) is none
+}
+
+test "a listed thing that's already in place costs no move" {
+  tab = open_number_one()
+  do_differently(tab, 7)
+  shelve(tab, "Fiddle", "apple crate")
+  pass_years(tab, 1)
+  expect last_time(tab) == "Last time: fiddle to the apple crate, stool to the study."
+  tab.click(same)
+  expect places(tab, ["Fiddle", "Stool"]) == ["on the apple crate", "in the study"]
+  expect tab.is_visible("2 moves left") and tab.is_disabled(same)
+}
+
+test "a copy that only ever does the same as last time ends with the same note" {
+  set_time_limit(120s)
+  tab = open_number_one()
+  pass_years(tab, 8)
+  note = tab.texts(css(".farewell"))
+  expect note[0].contains("collect lullabies")
+  do_differently(tab, 1)
+  for _ in 0..18 {
+    if not tab.is_disabled(same) { tab.click(same) }
+    pass_years(tab, 1)
+  }
+
+  expect tab.texts(css(".farewell")) == note and last_time(tab) is none
+  expect doors(tab)[1].starts_with("No. 2 Open Wren off to collect lullabies")
+  expect doors(tab)[1].ends_with("Hasn't parted from No. 1")
+}
+
+test "with something of mine in the way, the button moves nothing until there's room" {
+  tab = open_number_one()
+  do_differently(tab, 7)
+  is_from_last_year = each(true, false)
+  if not is_from_last_year { pass_years(tab, 1) }
+  shelve(tab, "Seed packets", "apple crate")
+  if is_from_last_year { pass_years(tab, 1) }
+  before = saved_in(tab)
+  tab.click(same)
+  expect tab.is_visible("Nothing was moved. The apple crate is taken by the seed packets.")
+  expect saved_in(tab) == before
+  shelve(tab, "Seed packets", "armchair")
+  tab.click(same)
+  expect places(tab, ["Fiddle", "Stool"]) == ["on the apple crate", "in the study"]
+}
+
+test "the button never makes a fourth move, or only some of last time's" {
+  tab = open_number_one()
+  do_differently(tab, 7)
+  pass_years(tab, 1)
+  shelve(tab, "Atlas", "armchair")
+  shelve(tab, "Clock", "picture ledge")
+  before = saved_in(tab)
+  tab.click(same)
+  expect tab.is_visible("Nothing was moved. With your own moves, that would make more than three.")
+  expect saved_in(tab) == before
+  shelve(tab, "Clock", "mantelpiece")
+  tab.click(same)
+  expect tab.is_visible("0 moves left") and tab.is_disabled(same)
+}
+
+test "a copy that was saved earlier has the button, which puts down what's held" {
+  var hallway = number_one()
+  expect hallway.do_differently(7)
+  hallway.change_open(open => open.game.pass_a_year())
+  tab = open_saved("hallway", json.encode(hallway))
+  tab.click("Clock")
+  expect tab.count(css(".vacancy")) == 6
+  tab.click(same)
+  expect tab.count(css(".vacancy")) == 0 and tab.is_visible("1 move left")
+}
+
+test "the line follows what another tab does with the original" {
+  one = open_number_one()
+  do_differently(one, 8)
+  other = open_tab("/")
+  other.click("Put everything back")
+  one.click(same)
+  expect other.is_disabled(same) and other.is_visible("1 move left")
+  paint_over(other, 1)
+  expect last_time(one) is none
 }
