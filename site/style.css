@@ -86,7 +86,12 @@ body,
 
 /* Here the year's controls float at the bottom, so the focus and the notices keep clear of them. */
 @media (max-width: 62rem) {
-  html { scroll-padding-bottom: 11rem }
+  html {
+    --controls-room: 11rem;
+    scroll-padding-bottom: var(--controls-room);
+  }
+
+  html:has(.last-time) { --controls-room: 17rem }
   .toasts { --toasts-inset: 1rem 1rem auto auto }
 
   .layout {
@@ -97,7 +102,7 @@ body,
       "door mind" 1fr
       / 13rem minmax(0, 34rem);
     gap: 1rem 1.5rem;
-    padding-block: 0.75rem 11rem;
+    padding-block: 0.75rem var(--controls-room);
   }
 }
 

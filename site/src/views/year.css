@@ -40,7 +40,18 @@ h2 {
 
 .hand p { margin: 0 }
 
-.last-time p { margin: 0 }
+.last-time {
+  display: grid;
+  justify-items: start;
+  gap: 0.3rem;
+  padding-block: 0.5rem;
+  border-block: 1px solid #dccdb2;
+}
+
+.last-time p {
+  margin: 0;
+  outline: none;
+}
 
 .moves {
   display: flex;
@@ -63,4 +74,24 @@ h2 {
   }
 
   .hand { min-height: 0 }
+
+  /* The controls cover the house here, so the line takes as little height as it can. */
+  .last-time {
+    grid-template-columns: 1fr auto;
+    align-items: center;
+    gap: 0.5rem;
+    padding-block: 0.3rem;
+    font-size: 0.88rem;
+    line-height: 1.2;
+  }
+}
+
+@media (max-width: 30rem) {
+  .last-time button {
+    width: 5.5rem;
+    height: auto;
+    padding: 0.25rem 0.4rem;
+    line-height: 1.15;
+    white-space: normal;
+  }
 }

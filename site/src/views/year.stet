@@ -65,14 +65,16 @@ view Controls() {
 view LastTime(moves: List<Move>) {
   live is_done = moves.all(move => play.home.is_in_place(move))
 
+  // The button can't keep the focus once it's disabled. The line takes it, and not the next button,
+  // where a second Enter would undo the moves or let the year go by.
+  fn press() {
+    play.repeat_last_time()
+    if @is_done { Window.focus("last-time") }
+  }
+
   <div class="last-time">
-    <p id="last-time">{last_time_line(moves)}</p>
-    <button
-      class="small"
-      aria-describedby="last-time"
-      disabled={@is_done}
-      on.click={play.repeat_last_time()}
-    >
+    <p id="last-time" tabindex="-1">{last_time_line(moves)}</p>
+    <button class="small" aria-describedby="last-time" disabled={@is_done} on.click={press()}>
       "Same as last time"
     </button>
   </div>

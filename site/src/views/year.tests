@@ -1,7 +1,8 @@
 import json
-import test_tabs { BrowserTab, css, open_tab }
+import test_tabs { BrowserTab, css, open_blank_tab, open_tab }
 import ../play { saved_in }
 import ../rules/hallway as hallway_rules { Hallway }
+import ../rules/last_time { copied_at }
 import ./hallway { do_differently, doors, open_childhood, open_saved, paint_over }
 import ./house as house_view { pass_years, shelve }
 
@@ -223,4 +224,65 @@ test "the line follows what another tab does with the original" {
   expect other.is_disabled(same) and other.is_visible("1 move left")
   paint_over(other, 1)
   expect last_time(one) is none
+}
+
+// No line is longer than this one.
+fn open_longest_line() -> BrowserTab {
+  hallway = copied_at(2, [
+    (1, :shelve(:shell, :bed)), (1, :shelve(:letters, :crate)), (2, :shelve(:seeds, :bookcase_top)),
+    (2, :shelve(:letters, :over_desk)), (2, :shelve(:tales, :bedroom_sill)),
+  ])
+  open_saved("hallway", json.encode(hallway))
+}
+
+test "the keyboard presses the button, and keeps its place in the controls" {
+  tab = open_number_one()
+  tab.resize(each(390, 1280), 800)
+  do_differently(tab, 7)
+  pass_years(tab, 1)
+  tab.focus("Let the year go by")
+  tab.press("shift+tab")
+  expect tab.is_focused(same)
+  key = each("enter", "space")
+  tab.press(key)
+  expect tab.is_visible("1 move left") and tab.is_focused(css("#last-time"))
+  tab.press(key)
+  expect tab.is_visible("1 move left") and tab.is_visible("Wren at 8")
+  tab.press("tab")
+  expect tab.is_focused("Put everything back")
+}
+
+test "with the longest line, the controls fit the window, and cover neither the focus nor a notice" {
+  set_time_limit(120s)
+  (width, height) = each((320, 568), (390, 700), (844, 390), (800, 600), (1280, 800))
+  tab = open_longest_line()
+  tab.resize(width, height)
+  tab.click("Put everything back")
+  shelve(tab, "Clock", "armchair")
+  tab.press_in(same, "enter")
+  expect tab.is_focused(same)
+  expect not tab.bounding_box(css(".toast")).overlaps(tab.bounding_box(css(".controls")))
+  expect not tab.overflows_horizontally(css("html"))
+  expect not tab.overflows_horizontally(css(".controls"))
+
+  // The controls are at their tallest with a long note in them.
+  tab.press_in("Matches", "enter")
+  tab.focus("Fairy tales")
+  while not tab.is_focused("Age 1") {
+    tab.press("tab")
+    if tab.count(css(".controls :focus")) > 0 { continue }
+    expect not tab.bounding_box(css(":focus")).overlaps(tab.bounding_box(css(".controls")))
+  }
+}
+
+test "a finger presses the button on a phone" {
+  tab = open_blank_tab()
+  tab.add_touch_screen()
+  tab.resize(320, 568)
+  tab.store(:local, "hallway", json.encode(copied_at(1, [(1, :shelve(:fiddle, :bed))])))
+  tab.visit("/")
+  tab.tap("Put everything back")
+  expect tab.is_visible("3 moves left")
+  tab.tap(same)
+  expect tab.is_visible("2 moves left") and tab.is_disabled(same)
 }
