@@ -1,6 +1,8 @@
+import ./childhood { moves_from }
 import ./game { game_after }
 import ./hallway { Upbringing }
 import ./house { Shelf }
+import ./lives { lives_in, parting_age }
 
 // No. 1 made these moves at these ages, and is over. No. 2 is its copy from this age, and is open.
 pub fn copied_at(age: Int, moves: [(Int, Move)]) -> Hallway {
@@ -74,4 +76,34 @@ test "a move that gives one back makes room for the rest" {
   game = hallway.opened().game
   expect (game.home.shelf_of(:fiddle), game.home.shelf_of(:clock)) == (:crate, :mantel)
   expect game.home.room_of(:stool) == :study and game.moves_left() == 0
+}
+
+test "a copy that only follows its original has its house in every year" (seed: u16) {
+  var hallway = Hallway()
+  for moves in moves_from(seed) {
+    arrange(edit hallway, moves)
+    hallway.change_open(open => open.game.pass_a_year())
+  }
+
+  expect hallway.do_differently(seed % 18 + 1)
+  while not hallway.opened().game.is_over() {
+    do_as_last_time(edit hallway)
+    hallway.change_open(open => open.game.pass_a_year())
+  }
+
+  expect hallway.opened() == hallway.kept[0].upbringing
+}
+
+test "a copy that has got ahead isn't changed by what its original does later, so they may part" {
+  var hallway = Hallway()
+  hallway.change_open(open => open.game.pass_a_year())
+  expect hallway.do_differently(1)
+  hallway.change_open(open => open.game.pass_a_year())
+  expect moves_last_time(hallway) is none
+  hallway.change_open(open => open.game.pass_a_year())
+  hallway.choose(1)
+  arrange(edit hallway, [:shelve(:fiddle, :bed)])
+  hallway.change_open(open => open.game.pass_a_year())
+  lives = lives_in(hallway)
+  expect parting_age(lives[0].childhood, lives[1].childhood) == 2
 }

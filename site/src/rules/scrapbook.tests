@@ -1,10 +1,12 @@
 // A second hallway, written from README.md. It keeps each year as the model child lived it, and
 // must never call the code that it checks.
+import json
 import random
 import ./childhood { moves_from }
 import ./farewell { calling_of_points }
 import ./hallway { Hallway }
-import ./house { Home }
+import ./house { Furniture, Home, Move }
+import ./last_time { do_as_last_time, moves_last_time }
 import ./lives { lives_in, original_of, parting_age }
 import ./model { Model }
 import ./things { Thing }
@@ -44,6 +46,44 @@ fn Frame.pass_a_year(edit self) {
   var child = @years.last()?.child else Model {}
   events = child.live(@home).map(event => (event.thing, event.combination))
   @years.push(Year { home: @home, child, events })
+}
+
+fn differences(before: Home, after: Home) -> List<Move> {
+  var moves = List<Move>()
+  for thing in Thing.all {
+    shelf = after.shelf_of(thing)
+    if shelf != before.shelf_of(thing) { moves.push(:shelve(thing, shelf)) }
+  }
+
+  for furniture in [Furniture.stool, Furniture.ladder] {
+    room = after.room_of(furniture)
+    if room != before.room_of(furniture) { moves.push(:carry(furniture, room)) }
+  }
+
+  moves
+}
+
+fn PlainHallway.last_time(self) -> List<Move>? {
+  frame = @frame(@open)
+  original = try @frames[(try frame.from) - 1]
+  homes = [Home()] + original.years.map(year => year.home)
+  differences(try homes.get(frame.years.size), try homes.get(frame.years.size + 1))
+}
+
+// Writes down where everything would be. That's no house if two things would share a shelf.
+fn Frame.make_together(edit self, moves: [Move]) {
+  var shelves = Thing.all.map(thing => @home.shelf_of(thing))
+  var rooms = Furniture.all.map(furniture => @home.room_of(furniture))
+  for move in moves {
+    match move {
+      :shelve(thing, shelf) => shelves[Int(thing)] = shelf
+      :carry(furniture, room) => rooms[Int(furniture)] = room
+    }
+  }
+
+  if Set.of(shelves).size < 14 { return }
+  home = json.decode<Home>("\{\"shelves\":{json.encode(shelves)},\"rooms\":{json.encode(rooms)}}")
+  if differences(@years.last()?.home else Home(), home).size <= 3 { @home = home }
 }
 
 // Lives up to nine years, and leaves the next one half arranged.
@@ -88,12 +128,12 @@ fn expect_alike(hallway: Hallway, plain: PlainHallway) {
     expect original_of(lives, life).map(original => Int(original.kept.number)) == from
     original = original_of(lives, life) else continue
     theirs = plain.frame(original.kept.number).years
-    differences = List.filled_by(
+    is_different = List.filled_by(
       min(theirs.size, frame.years.size),
       i => theirs[i].events != frame.years[i].events,
     )
     expect parting_age(original.childhood, life.childhood).map(age => age - 1)
-      == differences.find(true)
+      == is_different.find(true)
   }
 
   expect Map.of(combinations_seen(lives), seen => (seen.combination, (seen.number, Int(seen.age))))
@@ -135,6 +175,15 @@ test "the hallway and its scrapbook agree with a plain list" (seed: u16) {
         hallway.paint_over(some_number)
         plain.paint_over(some_number)
       }
+    }
+
+    expect moves_last_time(hallway) == plain.last_time()
+    if rng.below(2) == 0 {
+      do_as_last_time(edit hallway)
+      var pressed = plain.frame(plain.open)
+      if plain.last_time() is some(moves) { pressed.make_together(moves) }
+      expect hallway.opened().game.home == pressed.home
+      plain.frames[plain.open - 1] = pressed
     }
 
     if rng.below(5) == 0 { expect_alike(hallway, plain) }
