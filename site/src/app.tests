@@ -44,7 +44,17 @@ test "agreeing to paint over one childhood doesn't erase the one that has replac
   expect one.is_visible("Bo at 3") and other.is_visible("Bo at 3")
 }
 
-type Deed = name | look | move | put_back | pass_a_year | paint_over | start_another | choose | redo | repeat
+type Deed =
+  | name
+  | look
+  | move
+  | put_back
+  | pass_a_year
+  | paint_over
+  | start_another
+  | choose
+  | redo
+  | repeat
 
 fn carry_out(tab: BrowserTab, deed: Deed) {
   match deed {

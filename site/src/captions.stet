@@ -87,7 +87,8 @@ fn move_in_words(move: Move) -> Text {
 
 pub fn obstacle_notice(obstacle: Obstacle) -> Text {
   match obstacle {
-    :in_the_way(thing, shelf) => "Nothing was moved. The {shelf.label} is taken by the {thing.label}."
+    :in_the_way(thing, shelf) =>
+      "Nothing was moved. The {shelf.label} is taken by the {thing.label}."
     :too_many_moves => "Nothing was moved. With your own moves, that would make more than three."
   }
 }

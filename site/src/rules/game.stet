@@ -48,7 +48,38 @@ pub fn Game.rearrange(edit self, move: Move) -> Bool {
 
 pub type Obstacle = in_the_way(Thing, Shelf) | too_many_moves
 
-fn all_moved(home: Home, moves: [Move]) -> Home {
+// Whether there's a house in which all of these moves have been made.
+pub spec fn agree(moves: [Move]) -> Bool {
+  every one in moves {
+    every other in moves {
+      match (one, other) {
+        (:shelve(a, here), :shelve(b, there)) => (a == b) == (here == there)
+        (:carry(a, here), :carry(b, there)) => a != b or here == there
+        else => true
+      }
+    }
+  }
+}
+
+pub spec fn leaves_alone(moves: [Move], home: Home, thing: Thing) -> Bool {
+  every move in moves {
+    if move is :shelve(other, shelf) { other != thing and shelf != home.shelf_of(thing) }
+  }
+}
+
+pub fn all_moved(home: Home, moves: [Move]) -> Home {
+  claim if agree(moves) {
+    every move in moves { result.is_in_place(move) }
+  }
+
+  claim every thing: Thing {
+    if leaves_alone(moves, home, thing) { result.shelf_of(thing) == home.shelf_of(thing) }
+  }
+
+  claim every piece: Furniture {
+    result.room_of(piece) == home.room_of(piece) or moves.has(:carry(piece, result.room_of(piece)))
+  }
+
   var after = copy home
   for move in moves { after.apply(move) }
 

@@ -146,10 +146,38 @@ pub fn Home.changes_since(self, earlier: Home) -> Int {
     + Furniture.all.count(furniture => @room_of(furniture) != earlier.room_of(furniture))
 }
 
+pub spec fn lists_the_changes(moves: [Move], before: Home, after: Home) -> Bool {
+  (every thing: Thing, shelf: Shelf {
+    moves.has(:shelve(thing, shelf))
+      == (after.shelf_of(thing) == shelf and before.shelf_of(thing) != shelf)
+  })
+    and every piece: Furniture, room: Room {
+      moves.has(:carry(piece, room))
+        == (after.room_of(piece) == room and before.room_of(piece) != room)
+    }
+}
+
 // Each thing and piece of furniture that isn't where it was, with the place that it has gone to.
 pub fn Home.moves_since(self, earlier: Home) -> List<Move> {
+  claim lists_the_changes(result, earlier, self)
+
   things = Thing.all.filter(thing => @shelf_of(thing) != earlier.shelf_of(thing))
   pieces = Furniture.all.filter(piece => @room_of(piece) != earlier.room_of(piece))
-  things.map(thing => Move.shelve(thing, @shelf_of(thing)))
-    + pieces.map(piece => Move.carry(piece, @room_of(piece)))
+  shelved = things.map(thing => Move.shelve(thing, @shelf_of(thing)))
+  carried = pieces.map(piece => Move.carry(piece, @room_of(piece)))
+  prove every thing: Thing {
+    things.has(thing) == (@shelf_of(thing) != earlier.shelf_of(thing))
+  } by {
+    prove Thing.all.has(thing)
+  }
+
+  prove every thing in things { shelved.has(:shelve(thing, @shelf_of(thing))) }
+  prove every piece: Furniture {
+    pieces.has(piece) == (@room_of(piece) != earlier.room_of(piece))
+  } by {
+    prove Furniture.all.has(piece)
+  }
+
+  prove every piece in pieces { carried.has(:carry(piece, @room_of(piece))) }
+  shelved + carried
 }
