@@ -1,8 +1,15 @@
 // The moves that a copy's original made in the year that's being arranged, and making them again.
+import ./childhood { raised_in }
 import ./game { Game, agree, all_moved, leaves_alone }
+import ./growth { Age }
 import ./hallway { Hallway, Kept }
-import ./house { Furniture, Home, Move, Room, Shelf, lists_the_changes }
+import ./house {
+  Furniture, Home, Move, Room, Shelf, lists_the_changes, the_same_places_are_the_same_house,
+}
+import ./lives { parting_age, the_same_houses_never_part }
 import ./things { Thing }
+
+part following
 
 // Whether the open childhood was copied from this one, and its year has gone by here.
 spec fn is_last_time(hallway: Hallway, one: Kept) -> Bool {

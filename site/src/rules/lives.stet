@@ -4,7 +4,8 @@ import ./combinations { Combination }
 import ./game { Game }
 import ./growth { Age }
 import ./hallway { Hallway, Kept }
-import ./memory { found_at }
+import ./house { Home }
+import ./memory { Memory, found_at }
 import ./things { Thing }
 
 pub data Life { kept: Kept, childhood: Childhood }
@@ -77,4 +78,29 @@ pub fn parting_age(one: Childhood, other: Childhood) -> Age? {
   }
 
   none
+}
+
+// A childhood that has had only the first houses of another hasn't parted from it.
+pub proof fn the_same_houses_never_part(homes: [Home], count: Int) {
+  require 0 <= count <= homes.size <= 18
+  claim if raised_in(homes) returns whole and raised_in(homes[..count]) returns early {
+    parting_age(whole, early) is none
+  }
+
+  later_years_change_nothing(homes, count)
+  if raised_in(homes) returns whole and raised_in(homes[..count]) returns early {
+    prove every age in 1..=count { not differ_at(whole, early, age) } by {
+      the_first_years_have_all_of_each(whole.memories, count, age)
+    }
+  }
+}
+
+proof fn the_first_years_have_all_of_each(memories: [Memory], count: Int, age: Int) {
+  require age <= count
+  claim memories.filter(memory => memory.age <= count).filter(memory => memory.age == age)
+    == memories.filter(memory => memory.age == age)
+
+  if memories.size > 0 {
+    the_first_years_have_all_of_each(memories[..memories.size - 1], count, age)
+  }
 }
