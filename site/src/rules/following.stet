@@ -46,7 +46,6 @@ pub proof fn a_copy_that_follows_stays_in_step(hallway: Hallway, original: Kept)
   pressed = pressed_if_enabled(hallway).opened().game
   prove home_after(ours, ours.years.size) == before
   prove has_both_changes(after, ours.home, before, after)
-  prove after.changes_since(before) <= 3
   prove would_be_moved(ours, before, after) == after.changes_since(before)
   prove is_possible(ours, before, after)
   if moves_last_time(hallway) is some(moves) {
@@ -67,8 +66,6 @@ pub proof fn a_copy_that_follows_stays_in_step(hallway: Hallway, original: Kept)
   }
 
   the_same_places_are_the_same_house(pressed.home, after)
-  prove pressed.years == ours.years
-  prove theirs.years[..ours.years.size + 1] == ours.years + [after]
 }
 
 pub proof fn a_copy_in_step_has_not_parted(ours: Game, theirs: Game) {

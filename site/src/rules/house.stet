@@ -171,14 +171,6 @@ pub fn Home.moves_since(self, earlier: Home) -> List<Move> {
     prove Thing.all.has(thing)
   }
 
-  prove every thing in things { shelved.has(:shelve(thing, @shelf_of(thing))) }
-  prove every piece: Furniture {
-    pieces.has(piece) == (@room_of(piece) != earlier.room_of(piece))
-  } by {
-    prove Furniture.all.has(piece)
-  }
-
-  prove every piece in pieces { carried.has(:carry(piece, @room_of(piece))) }
   shelved + carried
 }
 
@@ -186,11 +178,4 @@ pub proof fn the_same_places_are_the_same_house(one: Home, other: Home) {
   require every thing: Thing { one.shelf_of(thing) == other.shelf_of(thing) }
   require every piece: Furniture { one.room_of(piece) == other.room_of(piece) }
   claim one == other
-
-  prove every i in 0..14 { one.shelves[i] == other.shelves[i] } by {
-    prove one.shelf_of(Thing.all[i]) == other.shelf_of(Thing.all[i])
-  }
-
-  prove one.room_of(:stool) == other.room_of(:stool)
-    and one.room_of(:ladder) == other.room_of(:ladder)
 }

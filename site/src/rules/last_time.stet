@@ -139,7 +139,6 @@ proof fn the_listed_moves_are_made(game: Game, moves: [Move], before: Home, afte
   } else {
     home = all_moved(game.home, moves)
     with_room_nothing_else_moves(game.home, moves, before, after)
-    prove not would_share_a_shelf(game.home, before, after)
     prove home.changes_since(home_after(game, game.years.size))
       == would_be_moved(game, before, after)
   }
@@ -160,7 +159,6 @@ proof fn a_thing_in_the_way_would_share(
 
   if moves.first_where(move => move is :shelve(_, shelf) and shelf == ours.shelf_of(thing))
       is some(:shelve(other, shelf)) {
-    prove moves.has(:shelve(other, shelf))
     prove other != thing and shelf_for(other, ours, before, after) == ours.shelf_of(thing)
   }
 }
@@ -171,19 +169,18 @@ proof fn with_room_nothing_else_moves(ours: Home, moves: [Move], before: Home, a
 
   home = all_moved(ours, moves)
   prove every move in moves { after.is_in_place(move) and not before.is_in_place(move) } by {
-    match move {
-      :shelve(thing, shelf) => { prove moves.has(:shelve(thing, shelf)) }
-      :carry(piece, room) => { prove moves.has(:carry(piece, room)) }
-    }
+    if move is :carry(piece, room) { prove moves.has(:carry(piece, room)) }
   }
 
+  // The original's house had them all, so no move undoes another.
   prove agree(moves)
   prove every thing: Thing {
     home.shelf_of(thing) == shelf_for(thing, ours, before, after)
   } by {
     if after.shelf_of(thing) == before.shelf_of(thing) {
       prove Thing.all.has(thing)
-      prove every move in moves { move.movable() != :thing(thing) }
+
+      // It isn't listed, and it would have been in the way if a move needed its shelf.
       prove leaves_alone(moves, ours, thing)
     } else {
       prove moves.has(:shelve(thing, after.shelf_of(thing)))
