@@ -286,3 +286,20 @@ test "a finger presses the button on a phone" {
   tab.tap(same)
   expect tab.is_visible("2 moves left") and tab.is_disabled(same)
 }
+
+test "in the fullest hallway, the button changes only the last copy's last year" {
+  set_time_limit(120s)
+  var hallway = copied_at(18, [(18, :shelve(:fiddle, :mantel)), (18, :carry(:ladder, :bedroom))])
+  while not hallway.is_full() {
+    hallway.change_open(open => open.game.pass_a_year())
+    expect hallway.do_differently(18)
+  }
+
+  tab = open_saved("hallway", json.encode(hallway))
+  tab.click("Put everything back")
+  expect last_time(tab)
+    == "Last time: fiddle to the mantelpiece, clock to the wardrobe, stepladder to the bedroom."
+  expect tab.is_visible("No. 12") and tab.is_visible("3 moves left")
+  tab.click(same)
+  expect saved_in(tab) == hallway
+}
