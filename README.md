@@ -191,6 +191,20 @@ These hold for every hallway. They're in hallway.stet, lives.stet and scrapbook.
   Each is there once, and points to the lowest-numbered childhood that has it, and a combination to
   its year too. A calling takes all eighteen years. Which calling a childhood gives is only tested.
 
+These hold for "Same as last time". They're in last_time.stet and following.stet.
+
+- **The line lists just what the original moved that year,** each with the place that it went to.
+  There's a list just when the original is kept and that year has gone by in it. The list's order
+  and its words are only tested.
+- **The button changes only the house that's being arranged,** and never the original, another
+  childhood or a year gone by.
+- **It puts what's listed in its place, and leaves everything else where it is.** It moves nothing
+  instead just when two things would share a shelf, or more than three would have moved that year.
+  What the page then says is only tested.
+- **A copy that only follows its original never parts from it,** if you press the button whenever
+  it's enabled and move nothing yourself. That covers each year that had already gone by in the
+  original, and not one in which the copy was ahead. When the button is enabled is only tested.
+
 ### Checked as the page runs
 
 A save is tested as it's loaded. A childhood can't be read if it has two things on a shelf, more
@@ -228,7 +242,7 @@ site/src/rules/model.tests is a second, plain child, written from this README. D
 compared with it year by year, and so are 200 fixed ones that between them make every combination.
 It also checks the note, and what the notebook, the sparkles and the scenes show in 36 games.
 scrapbook.tests, beside it, has a plain hallway of those children, which checks the real one, its
-partings and its scrapbook through drawn sittings.
+partings, its scrapbook and "Same as last time" through drawn sittings.
 
 A saved childhood is worked out afresh from its arrangements, so a change to how the child behaves
 would retell it. The rule against that is only tested, by comparing 200 childhoods with a record of
