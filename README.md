@@ -70,7 +70,7 @@ been tried only in Chromium.
 The ticket leaves three cases open, so these are for the owner to confirm.
 
 - **One of the shelves has something on it that isn't listed.** Two things can't share a shelf, and
-  a swap would undo one of your own changes. So the button moves nothing, and says what's in the way.
+  a swap would undo one of your own changes. So the button moves nothing, and says what's there.
 - **With your own moves, it would come to more than three.** The limit holds, so the button moves
   nothing, and says why. In both cases you can make room and press it again, or make the moves that
   you want by hand.
@@ -202,8 +202,8 @@ These hold for "Same as last time". They're in last_time.stet and following.stet
   instead just when two things would share a shelf, or more than three would have moved that year.
   What the page then says is only tested.
 - **A copy that only follows its original never parts from it,** if you press the button whenever
-  it's enabled and move nothing yourself. That covers each year that had already gone by in the
-  original, and not one in which the copy was ahead. When the button is enabled is only tested.
+  it's enabled, move nothing yourself, and let no year go by before it has in the original. That the
+  page enables the button just when something listed is out of place is only tested.
 
 ### Checked as the page runs
 
