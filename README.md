@@ -141,9 +141,11 @@ note says that the child has worked it out. Her visit lifts no worry.
 
 ### Proved
 
-These hold for every way of arranging the house. Most are claims on the type `Childhood`, in
-site/src/rules/childhood.stet. They're worded by rulebook.stet, which has the rules above with their
-own numbers, and calls none of the code that it judges.
+The proofs are about the rules, in site/src/rules. That the page uses the rules rightly, and saves
+and shows their answers, is only tested. The other gaps are under "Where the proofs stop".
+
+These hold for every way of arranging the house. Most are in childhood.stet. They check the code
+against rulebook.stet, which is a separate statement of the rules above.
 
 - **The child finds a thing only if height and furniture allow it.** In every memory, the thing is
   where you put it that year, and the child gets to it from the floor, or from furniture that's in
@@ -156,31 +158,32 @@ own numbers, and calls none of the code that it judges.
 - **Each first discovery happens once, at a recorded age.** A thing's first memory is its discovery,
   no other is, and its recorded age is that memory's. A thing that wasn't found has no age.
 - **A memory never mentions something that hadn't been found.** This is proved of the mentions that
-  have been read from marks in the prose, such as `[fiddle]`, of a combination's two things, and of
-  the list of other things that a picture may show. Reading the marks is only tested.
+  are marked in the prose, such as `[fiddle]`, of a combination's two things, and of the things that
+  a picture may show. That every mention is marked, and each mark is read rightly, is only tested.
 - **Things combine, and worries lift, just when the rules above say.** A thing lifts the highest
   worry that it can. A worry that has lifted never comes back. Fears never lock each other in: while
-  there are any, one of their riddles points to a thing that isn't feared. That thing may be used
-  up, though, so it isn't proved that a fear can always still be lifted.
+  there are any, one of their riddles points to a thing that isn't feared. A fear can still become
+  too late to lift.
 - **A year goes as it was foreseen.** Letting it go by changes no earlier memory, and adds just the
-  ones that were worked out for the sparkles. An open worry is gone afterward if, and only if, the
-  forecast was that it would lift. This is proved of the calls that the page makes, in
-  forecast.stet, though the page works the whole childhood out afresh each year.
-- **The forecast's other three lines are given as described.** After "Too late to lift.", no way of
+  ones that the sparkles promised. A worry lifts if, and only if, the notebook's line for it was
+  "Will lift this year."
+- **The notebook's other three lines are given as described.** After "Too late to lift.", no way of
   arranging the house lifts that worry, and after "Not before 13.", none lifts it before the age
-  given. A riddle with no line points to a thing that's neither feared nor used up.
+  given. A riddle with no line points to a thing that isn't feared, and hasn't yet been investigated
+  at this stage.
 - **No year moves more than three things,** counting furniture, and no two things share a shelf.
   Until the game is over, a move within that limit is accepted. It shifts nothing else, except the
   thing that it swaps with. The moves left are three, less the things that aren't where they were.
 - **The grown child always takes something from home,** and it's a thing that they found, don't
   fear, and can reach in the house as it was at 18.
 
-These hold for every hallway. They're in hallway.stet, lives.stet and scrapbook.stet.
+These hold for the hallway, so long as its save isn't damaged. Damage can lose a childhood, or bring
+a number back. They're in hallway.stet, lives.stet and scrapbook.stet.
 
 - **Nothing that you do with one childhood changes another's years, house, name or look.** Playing
-  changes only the open one, and opening, starting and copying change none. Only painting over
-  removes one, it removes no other, and the page never does it without a yes to a question. Losing
-  one to a damaged save is another matter, which is described below.
+  changes only the open one, and opening, starting and copying change none.
+- **Only painting over removes a childhood,** and it removes no other. The page never paints over
+  without a yes to a question. That it removes the one that you were asked about is only tested.
 - **There are never more than twelve, one is always open, and a number is never reused.** Adding one
   is refused just when there are twelve. Painting over the open one opens the highest-numbered, or a
   new one if none is left.
@@ -209,8 +212,9 @@ These hold for "Same as last time". They're in last_time.stet and following.stet
 
 A save is tested as it's loaded. A childhood can't be read if it has two things on a shelf, more
 than eighteen years, or any year that moved more than three things. At the next save, the whole of
-the damaged text is set aside in the browser's storage, in place of any that was set aside before.
-That's under `hallway.unread`, or `childhood.unread` for a save from before the hallway.
+the damaged text is set aside in the browser's storage. That's under `hallway.unread`, and if it
+happens again, `hallway.unread.2` and so on. A save from before the hallway goes under
+`childhood.unread`.
 
 ### Where the proofs stop
 
@@ -227,14 +231,15 @@ That's under `hallway.unread`, or `childhood.unread` for a save from before the 
   out a childhood is proved not to panic, unless a mark names a thing that doesn't exist, and a test
   reads every mark.
 - **Finding the childhoods in a damaged save is only tested,** by changing or dropping each
-  character of one in turn. It's proved that all of those that are found are kept, up to twelve. If
-  the count of childhoods begun is itself damaged, a number that was painted over may come again.
+  character of one in turn. It's proved that if twelve or fewer are found, each keeps its years,
+  house, name and look. If two have the same number, one gets a new one. If the count of childhoods
+  begun is itself damaged, a number that was painted over may come again.
 - **Everything that's drawn or clicked is only tested:** that the page passes the rules the right
   values and shows their answers, the lines of reach, the marks, the notebook and its order, the
   pictures, the hallway, the scrapbook's blanks, what's said of each thing and of a quiet year,
   dragging, saving, and two tabs at once.
-  So is the rest of what the note says, including which thing is the dearest, and whether the child
-  has worked out who the other child was.
+- **The rest of the note is only tested,** including which thing the child chooses to take, and
+  whether they've worked out who the other child was.
 
 ### The model and the record
 
