@@ -1,7 +1,8 @@
-import test_tabs { BrowserTab, css }
+import test_tabs { BrowserTab, css, open_tab }
+import ./rules/game { game_after }
 import ./rules/hallway as hallway_rules { hallway_of }
 import ./views/hallway as hallway_view { doors, open_saved }
-import ./views/house as house_view { pass_years }
+import ./views/house as house_view { pass_years, shelve }
 import ./views/scrapbook { expect_counts }
 
 with test_tabs
@@ -110,4 +111,93 @@ test "what's left of a damaged hallway can be played when it can't be saved" {
   tab.set_storage_full(true)
   pass_years(tab, 2)
   expect tab.is_visible("Cy at 6") and tab.stored(:local, "hallway") == damaged
+}
+
+const unsaved_notice = "Your changes couldn't be saved on this device."
+const refusal = "The game has changed in another tab, so nothing was done."
+
+fn toasts_in(tab: BrowserTab) -> List<Text> {
+  tab.texts(css(".toast")).map(text => text.replace(" ×", ""))
+}
+
+// No. 1 is finished, and No. 2 is open at 6.
+fn second_at_six() -> Hallway {
+  var two = Hallway()
+  two.change_open(open => open.game = game_after([]))
+  expect two.start_another()
+  two.change_open(open => {
+    for _ in 0..5 { open.game.pass_a_year() }
+  })
+
+  two
+}
+
+// The storage is left full, and the tab shows 7.
+fn open_with_an_unsaved_year() -> BrowserTab {
+  tab = open_saved("hallway", json.encode(second_at_six()))
+  tab.set_storage_full(true)
+  pass_years(tab, 1)
+  expect tab.is_visible(unsaved_notice)
+  tab.click("Dismiss")
+  expect tab.is_visible("Wren at 7") and saved_in(tab) == second_at_six()
+  tab
+}
+
+test "after a failed save, a tab follows another that painted over to make room, and saves again" {
+  tab = open_with_an_unsaved_year()
+  other = open_tab("/")
+  expect other.is_visible("Wren at 6")
+
+  // Unlike a real one, the simulated storage wouldn't take even a shorter save.
+  tab.set_storage_full(false)
+  hallway_view.paint_over(other, 1)
+  other.close()
+  tab.click("Let the year go by")
+  expect toasts_in(tab) == [refusal]
+  expect doors(tab) == ["No. 2 Open Wren at 6"]
+  pass_years(tab, 5)
+  tab.reload()
+  expect doors(tab) == ["No. 2 Open Wren at 11"]
+}
+
+test "after a failed save, a tab follows another's move, and saves again" {
+  tab = open_with_an_unsaved_year()
+  tab.set_storage_full(false)
+  other = open_tab("/")
+  shelve(other, "Fiddle", "bed")
+  other.close()
+  tab.click("Let the year go by")
+  expect toasts_in(tab) == [refusal]
+  expect tab.is_visible("Wren at 6") and is_fiddle_on_the_bed(tab)
+  pass_years(tab, 1)
+  tab.reload()
+  expect tab.is_visible("Wren at 7") and is_fiddle_on_the_bed(tab)
+  expect saved_in(tab).kept[0] == second_at_six().kept[0]
+}
+
+fn is_fiddle_on_the_bed(tab: BrowserTab) -> Bool {
+  (tab.attribute("Fiddle", "data-tip") else "").starts_with("Fiddle, on the bed.")
+}
+
+test "with no other tab, unsaved years are kept, and saved once there's room" {
+  tab = open_with_an_unsaved_year()
+  pass_years(tab, 3)
+  tab.set_storage_full(false)
+  pass_years(tab, 1)
+  expect tab.count(css(".toast")) == 0 and not tab.is_visible(unsaved_notice)
+  tab.reload()
+  expect tab.is_visible("Wren at 11")
+}
+
+test "after a failed save, a fourth move is told of another tab's change like any other step" {
+  tab = open_with_an_unsaved_year()
+  for (thing, shelf) in [("Fiddle", "bed"), ("Clock", "armchair"), ("Atlas", "apple crate")] {
+    shelve(tab, thing, shelf)
+  }
+
+  tab.set_storage_full(false)
+  hallway_view.paint_over(open_tab("/"), 1)
+  shelve(tab, "Seashell", "picture ledge")
+  expect toasts_in(tab) == [refusal]
+  expect tab.is_visible("Wren at 6") and tab.is_visible("3 moves left")
 }
