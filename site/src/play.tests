@@ -1,4 +1,5 @@
-import test_tabs { BrowserTab, css, open_tab }
+import random
+import test_tabs { BrowserTab, css, open_tab, wait }
 import ./rules/game { game_after }
 import ./rules/hallway as hallway_rules { hallway_of }
 import ./views/hallway as hallway_view { doors, open_saved }
@@ -200,4 +201,97 @@ test "after a failed save, a fourth move is told of another tab's change like an
   shelve(tab, "Seashell", "picture ledge")
   expect toasts_in(tab) == [refusal]
   expect tab.is_visible("Wren at 6") and tab.is_visible("3 moves left")
+}
+
+type Happening = step | fill | free | save_elsewhere(is_heard: Bool) | damage(is_heard: Bool)
+
+// What a tab should be showing, and what it has yet to learn.
+data Sitting {
+  shown: Hallway,
+  newest: Hallway,
+  is_full: Bool = false,
+  is_damaged: Bool = false,
+  is_unsaved: Bool = false,
+  is_behind: Bool = false,
+}
+
+fn Sitting.go_through(edit self, tab: BrowserTab, happening: Happening) {
+  match happening {
+    :step => @step(tab)
+    :fill | :free => {
+      @is_full = happening == :fill
+      tab.set_storage_full(@is_full)
+    }
+    :save_elsewhere(is_heard) => {
+      @newest.change_open(open => open.name += "o")
+      tab.store(:local, "hallway", json.encode(@newest), is_heard: is_heard)
+      @is_damaged = false
+      @is_behind = @is_unsaved or not is_heard
+      if not @is_behind { @shown = @newest }
+    }
+    :damage(is_heard) => {
+      if not @newest.has(1) { return }
+      own = json.encode(@newest.kept[0])
+      damaged = json.encode(@newest).replace(own, own.replace("alcove", "desk"))
+      tab.store(:local, "hallway", damaged, is_heard: is_heard)
+      @is_damaged = true
+    }
+  }
+}
+
+fn Sitting.step(edit self, tab: BrowserTab) {
+  before = tab.stored(:local, "hallway")
+  tab.click("Let the year go by")
+  expect toasts_in(tab).has(refusal) == @is_behind
+  if @is_behind {
+    if @is_damaged { @newest.paint_over(1) }
+    @shown = @newest
+    wait(10s)
+  } else {
+    @shown.change_open(open => open.game.pass_a_year())
+    tab.click("Carry on")
+  }
+
+  child = @shown.opened()
+  expect tab.is_visible("{name_of(child)} at {child.game.age()}")
+  if @is_full {
+    expect tab.stored(:local, "hallway") == before
+  } else {
+    expect saved_in(tab) == @shown
+    (@newest, @is_damaged) = (@shown, false)
+  }
+
+  @is_unsaved = @is_full and (@is_damaged or not @is_behind)
+  @is_behind = false
+}
+
+// Damage is to No. 1, which is lost only if this tab is behind.
+test "a step is refused just if another tab has played, and is otherwise saved if there's room" {
+  set_time_limit(240s)
+  var rng = random.new(each(0..80))
+  choices: List<Happening> = [
+    :step, :step, :step, :fill, :free, :save_elsewhere(true), :save_elsewhere(false), :damage(true),
+    :damage(false),
+  ]
+  happenings = List.filled_by(8, _ => choices[rng.below(choices.size)]) + [:free, :step, :step]
+
+  tab = open_with_an_unsaved_year()
+  var sitting = Sitting {
+    shown: second_at_six(),
+    newest: second_at_six(),
+    is_full: true,
+    is_unsaved: true,
+  }
+
+  sitting.shown.change_open(open => open.game.pass_a_year())
+  for happening in happenings { sitting.go_through(tab, happening) }
+}
+
+test "unsaved years are saved if room was made by clearing the storage" {
+  tab = open_with_an_unsaved_year()
+  tab.store(:local, "hallway", none, is_heard: each(true, false))
+  tab.set_storage_full(false)
+  pass_years(tab, 1)
+  tab.reload()
+  expect tab.is_visible("Wren at 8") and saved_in(tab).kept[0] == second_at_six().kept[0]
 }
