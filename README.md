@@ -29,6 +29,9 @@ been tried only in Chromium.
 - Tabs share the hallway, and which childhood is open. If another tab has changed either since you
   looked, or since you were asked about painting over, your step is refused. The page says so, and
   shows the game as it now is.
+- If a save fails, the page says so once, and you can play on. Your first step once there's room
+  saves it all, even if the storage was cleared. But if another tab has changed the game meanwhile,
+  your next step is refused as above, and what this tab couldn't save is gone.
 - On a phone, a finished game's doorframe is drawn straight after the note. Tab follows that order
   only in browsers that have CSS `reading-flow`.
 
@@ -237,7 +240,8 @@ happens again, `hallway.unread.2` and so on. A save from before the hallway goes
 - **Everything that's drawn or clicked is only tested:** that the page passes the rules the right
   values and shows their answers, the lines of reach, the marks, the notebook and its order, the
   pictures, the hallway, the scrapbook's blanks, what's said of each thing and of a quiet year,
-  dragging, saving, and two tabs at once.
+  dragging, saving, and two tabs at once. Saving is tried through 80 drawn sittings, in which the
+  storage fills, is freed, is damaged and is saved by another tab.
 - **The rest of the note is only tested,** including which thing the child chooses to take, and
   whether they've worked out who the other child was.
 

@@ -36,6 +36,9 @@ live first_hallway = match @remains {
 // This has a key of its own, or a tab that still has the old page open would save over it.
 live store = storage.slot("hallway", @first_hallway, on.outside_change: follow_another_tab())
 
+// While saving fails, this is the hallway that the save holds unless another tab has played.
+var before_unsaved_steps = Hallway()
+
 fn upbringing_in(saved: Saved) -> Upbringing {
   Upbringing { name: saved.name, look: saved.look, game: saved.game }
 }
@@ -100,18 +103,17 @@ fn report(left: Remains) {
 // it's refused if another tab has saved something else since then.
 fn change(seen: Hallway, make_change: pure fn(edit Hallway)) -> ignorable Bool {
   catch_up_with_the_old_save()
-  catch_up_with_damage()
-  is_made = @store.change(saved => {
-    if saved != seen { return false }
-    make_change(edit saved)
-    true
-  })
-
-  if not is_made {
+  catch_up_with_the_hallway()
+  if @hallway != seen {
     toasts.show("The game has changed in another tab, so nothing was done.")
+    return false
   }
 
-  is_made
+  // After a failed save, the slot's own `change` never saves over a text that it hasn't read.
+  var changed = copy seen
+  make_change(edit changed)
+  @store.set(changed)
+  true
 }
 
 // The old save is only read, and only until there's a hallway.
@@ -123,16 +125,31 @@ fn catch_up_with_the_old_save() {
   }
 }
 
-// The slot would save this tab's hallway over a damaged one. That mends it, unless another tab has
-// put something there that this one hasn't seen.
-fn catch_up_with_damage() {
+// The slot doesn't take what another tab has saved if that's damaged, or while its own save has
+// failed. Saving over it mends either, unless it has something that this tab hasn't seen.
+fn catch_up_with_the_hallway() {
   @store.read_again()
-  if not @store.is_unreadable or @store.has_failed { return }
-  left = look_for_damage() else return
-  if left.are_all_in(@hallway) or left.hallway() == @hallway { return }
-  @store.set(left.hallway())
-  let_go()
+  if not @store.has_failed {
+    @before_unsaved_steps = @hallway
+    if not @store.is_unreadable { return }
+  }
+
+  text = Storage.get(:local, "hallway") else return
+  if json.try_decode<Hallway>(text) is some(saved) {
+    if saved != @before_unsaved_steps { take_up(saved) }
+    return
+  }
+
+  left = remains_of(text)
+  if left.are_all_in(@before_unsaved_steps) or left.hallway() == @before_unsaved_steps { return }
+  take_up(left.hallway())
   report(left)
+}
+
+fn take_up(saved: Hallway) {
+  @before_unsaved_steps = saved
+  @store.set(saved)
+  follow_another_tab()
 }
 
 fn follow_another_tab() {
@@ -152,11 +169,11 @@ pub fn pick_up(movable: Movable) { @held = movable }
 
 pub fn put_down() { @held = none }
 
+// A tab that's behind is told so, since the year may have moves left.
 pub fn rearrange(move: Move) {
   put_down()
-  if @current.allows(move) {
-    change_open(open => { _ = open.game.rearrange(move) })
-  } else {
+  is_allowed = @current.allows(move)
+  if change_open(open => { _ = open.game.rearrange(move) }) and not is_allowed {
     toasts.show("You can move only three things a year. Put one back to move another.")
   }
 }
