@@ -1,6 +1,7 @@
 import json
 import test_tabs { BrowserTab, css, open_blank_tab, open_tab }
 import ../rules/hallway { hallway_of }
+import ../rules/last_time { copied_at }
 import ./house { pass_years, shelve }
 
 with test_tabs
@@ -85,6 +86,22 @@ test "painting over asks first, and about that childhood" {
   paint_over(tab, 2)
   expect tab.is_visible("Wren at 1") and tab.count(css(".mark")) == 0
   expect doors(tab) == ["No. 3 Open Wren at 1"]
+}
+
+// Expects what's asked before painting over, and leaves the question open.
+fn expect_question(tab: BrowserTab, number: Int, detail: Str) {
+  tab.click("Paint over No. {number}")
+  expect tab.texts(css(".confirm")) == ["Paint over No. {number}? {detail} Keep it Paint over it"]
+}
+
+test "the question about painting over tells a childhood from its copy" {
+  tab = open_saved("hallway", json.encode(copied_at(7, [])))
+  tab.click("Hallway")
+  expect_question(tab, 1, "Wren's finished childhood will be gone for good.")
+  tab.click("Keep it")
+  expect_question(tab, 2, "Wren's childhood, at 7, will be gone for good.")
+  tab.click("Paint over it")
+  expect tab.texts(css(".door .eyebrow")) == ["No. 1 Open"]
 }
 
 test "a thirteenth childhood is refused, and a number is never reused" {
