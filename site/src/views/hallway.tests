@@ -1,5 +1,6 @@
 import json
 import test_tabs { BrowserTab, css, open_blank_tab, open_tab }
+import ../play { saved_in }
 import ../rules/hallway { hallway_of }
 import ../rules/last_time { copied_at }
 import ./house { pass_years, shelve }
@@ -102,6 +103,37 @@ test "the question about painting over tells a childhood from its copy" {
   expect_question(tab, 2, "Wren's childhood, at 7, will be gone for good.")
   tab.click("Paint over it")
   expect tab.texts(css(".door .eyebrow")) == ["No. 1 Open"]
+}
+
+test "the question gives the number, name and age on the plaque, and a yes removes just that one" {
+  set_time_limit(120s)
+
+  // No. 1 has gone, so no number is its place in the hallway. No. 2 is finished, and No. 3 is
+  // at 18.
+  var hallway = copied_at(18, [])
+  expect hallway.do_differently(17)
+  hallway.change_open(open => open.game.pass_a_year())
+  hallway.choose(2)
+  hallway.change_open(open => open.game.pass_a_year())
+  expect hallway.do_differently(1)
+  hallway.change_open(open => open.name = " Ada ")
+  hallway.choose(3)
+  expect hallway.do_differently(7)
+  hallway.paint_over(1)
+
+  (number, detail) = each([
+    (2, "Wren's finished childhood"),
+    (3, "Wren's childhood, at 18,"),
+    (4, "Ada's childhood, at 1,"),
+    (5, "Wren's childhood, at 7,"),
+  ])
+  tab = open_saved("hallway", json.encode(hallway))
+  tab.click("Hallway")
+  plaque = tab.texts(css("#door-{number} em"))[0]
+  expect if plaque.starts_with("at ") { detail.contains(plaque) } else { number == 2 }
+  expect_question(tab, number, "{detail} will be gone for good.")
+  tab.click("Paint over it")
+  expect saved_in(tab).kept == hallway.kept.filter(one => one.number != number)
 }
 
 test "a thirteenth childhood is refused, and a number is never reused" {
