@@ -41,8 +41,9 @@ been tried only in Chromium.
   reused. One is open, and each keeps its own name, look and half-arranged year.
 - "Hallway" shows their doorframes in order, and choosing one opens it. "Start another childhood"
   adds a new one and opens it, without asking. With twelve kept, adding one in any way is refused.
-- Only "Paint over" removes one, and it asks first. If that was the open one, the highest-numbered
-  opens, or a new one if none is left.
+- Only "Paint over" removes one, and it asks first. The question gives its number and name, and the
+  age on its plaque or that it's finished. If that was the open one, the highest-numbered opens, or a
+  new one if none is left.
 - "Do this year differently", in the scene at 7, adds and opens a copy with the same name, look and
   first six years. The house is as it was arranged for 7, with those moves spent.
 - A copy *parts* from the childhood that it was copied from in the first year that both have lived

@@ -38,7 +38,7 @@ test "agreeing to paint over one childhood doesn't erase the one that has replac
   paint_over(other, 1)
   other.type("Your child's name", "Bo")
   pass_years(other, 2)
-  expect one.has_text(css(".confirm"), "Ada's childhood will be gone for good.")
+  expect one.has_text(css(".confirm"), "Ada's childhood, at 2, will be gone for good.")
   one.click("Paint over it")
   one.click("Back to the house")
   expect one.is_visible("Bo at 3") and other.is_visible("Bo at 3")

@@ -2,7 +2,7 @@
 import ./rules/combinations { Outcome }
 import ./rules/curiosity { is_done_with }
 import ./rules/forecast { Forecast }
-import ./rules/game { Obstacle }
+import ./rules/game { Game, Obstacle }
 import ./rules/growth { Age, age_to_reach, next_stage_begins, stage_at }
 import ./rules/house { Furniture, Home, Move }
 import ./rules/meaning { meaning_of }
@@ -91,6 +91,11 @@ pub fn obstacle_notice(obstacle: Obstacle) -> Text {
       "Nothing was moved. The {shelf.label} is taken by the {thing.label}."
     :too_many_moves => "Nothing was moved. With your own moves, that would make more than three."
   }
+}
+
+pub fn painting_warning(name: Str, game: Game) -> Text {
+  if game.is_over() { return "{name}'s finished childhood will be gone for good." }
+  "{name}'s childhood, at {game.age()}, will be gone for good."
 }
 
 // What's said of a damaged save, by how many of its childhoods could be read and how many couldn't.

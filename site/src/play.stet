@@ -4,7 +4,7 @@ import storage
 import widgets/dialog
 import widgets/toasts
 import ./art/child { Look }
-import ./captions { loss_notice, obstacle_notice }
+import ./captions { loss_notice, obstacle_notice, painting_warning }
 import ./rules/childhood { raised_in }
 import ./rules/game { Game }
 import ./rules/growth { Age }
@@ -254,8 +254,8 @@ pub action paint_over(kept: Kept) {
 
   asked_about = @hallway
   is_sure = await dialog.confirm(
-    "Paint over the doorframe?",
-    detail: "{name_of(kept.upbringing)}'s childhood will be gone for good.",
+    "Paint over No. {kept.number}?",
+    detail: painting_warning(name_of(kept.upbringing), kept.upbringing.game),
     accept: "Paint over it",
     decline: "Keep it",
     is_destructive: true,

@@ -78,7 +78,7 @@ test "painting over asks first, and about that childhood" {
   tab = open_saved("hallway", json.encode(hallway_of(["Ada", "Bo"])))
   tab.click("Hallway")
   tab.click("Paint over No. 1")
-  expect tab.has_text(css(".confirm"), "Ada's childhood will be gone for good.")
+  expect tab.has_text(css(".confirm"), "Ada's childhood, at 2, will be gone for good.")
   tab.click("Keep it")
   leave(tab)
   expect doors(tab) == ["No. 1 Ada at 2", "No. 2 Open Bo at 3"]
