@@ -1,13 +1,14 @@
 import json
-import test_tabs { BrowserTab, css, open_blank_tab, open_tab }
+import test_tabs { BoundingBox, BrowserTab, css, open_blank_tab, open_tab }
 import ./captions { forecast_line }
 import ./rules/childhood { moves_from }
 import ./rules/game { Game, game_after, save_of }
 import ./rules/house as plan { Home, Move }
+import ./rules/last_time { copied_at }
 import ./rules/model { Event, Model }
 import ./rules/things { Thing }
 import ./rules/vocabulary { named_in }
-import ./views/hallway { do_differently, open_childhood, paint_over, start_another }
+import ./views/hallway { do_differently, open_childhood, open_saved, paint_over, start_another }
 import ./views/house { pass_years, shelve }
 import ./views/notebook { listed, open_game }
 
@@ -220,6 +221,51 @@ test "the year's controls never cover the focus, and a notice never covers them"
     if tab.count(css(".controls :focus")) > 0 { continue }
     expect not tab.bounding_box(css(":focus")).overlaps(tab.bounding_box(css(".controls")))
   }
+}
+
+// How many of the window's rows of pixels show `frame`, and none of the `parts` that stay put when
+// the wheel is turned over it. It has to be scrolled to its top.
+fn rows_that_scroll(tab: BrowserTab, height: Int, frame: Str, parts: Str) -> Int {
+  before = tab.bounding_boxes(css(parts))
+  tab.scroll_by(css(frame), 0.0, 10.0)
+  after = tab.bounding_boxes(css(parts))
+  expect after.size == before.size and after != before
+
+  still = after.filter(box => before.has(box))
+  whole = tab.bounding_box(css(frame))
+  rows = List.filled_by(height, y => BoundingBox { ..whole, y: F64(y) + 0.5, height: 0.01 })
+  rows.count(row => row.overlaps(whole) and not still.any(box => box.overlaps(row)))
+}
+
+fn expect_room_in_the_house(tab: BrowserTab, height: Int) {
+  expect 2 * rows_that_scroll(tab, height, "body", "main :not(svg *)") >= height
+}
+
+fn expect_room_in_the_scene(tab: BrowserTab, height: Int) {
+  expect 2 * rows_that_scroll(tab, height, ".scene", ".scene :not(.memories, svg *)") >= height
+}
+
+test "zoomed in, half of the window shows the house or the story, and the game can be played" {
+  set_time_limit(120s)
+  (width, height) = each((320, 160), (320, 256), (480, 237), (844, 340))
+  var hallway = copied_at(2, [
+    (2, :shelve(:fiddle, :crate)), (2, :shelve(:letters, :bed)), (2, :carry(:stool, :study)),
+  ])
+  hallway.change_open(open => open.game.put_everything_back())
+  tab = open_saved("hallway", json.encode(hallway))
+  tab.resize(width, height)
+  expect_room_in_the_house(tab, height)
+  shelve(tab, "Fiddle", "apple crate")
+  expect tab.is_visible("2 moves left")
+  tab.click("Put everything back")
+  expect tab.is_visible("3 moves left")
+  tab.click("Same as last time")
+  expect tab.is_visible("0 moves left")
+  pass_years(tab, 1)
+  tab.click("Age 1")
+  expect_room_in_the_scene(tab, height)
+  tab.click("Carry on")
+  expect tab.count(css(".scene")) == 0 and tab.is_visible("Wren at 3")
 }
 
 test "no two buttons in the house overlap, whatever is held" {
