@@ -1,9 +1,10 @@
 import json
-import test_tabs { BoundingBox, BrowserTab, css, open_blank_tab, open_tab }
-import ./captions { forecast_line }
+import test_tabs { BoundingBox, BrowserTab, css, open_blank_tab, open_tab, wait }
+import ./captions { capitalized, forecast_line }
+import ./play { saved_in }
 import ./rules/childhood { moves_from }
 import ./rules/game { Game, game_after, save_of }
-import ./rules/house as plan { Home, Move }
+import ./rules/house as plan { Home, Move, Shelf }
 import ./rules/last_time { copied_at }
 import ./rules/model { Event, Model }
 import ./rules/things { Thing }
@@ -11,6 +12,7 @@ import ./rules/vocabulary { named_in }
 import ./views/hallway { do_differently, open_childhood, open_saved, paint_over, start_another }
 import ./views/house { pass_years, shelve }
 import ./views/notebook { listed, open_game }
+import ./views/year { open_longest_line }
 
 with test_tabs
 
@@ -223,26 +225,24 @@ test "the year's controls never cover the focus, and a notice never covers them"
   }
 }
 
-// How many of the window's rows of pixels show `frame`, and none of the `parts` that stay put when
-// the wheel is turned over it. It has to be scrolled to its top.
-fn rows_that_scroll(tab: BrowserTab, height: Int, frame: Str, parts: Str) -> Int {
-  before = tab.bounding_boxes(css(parts))
-  tab.scroll_by(css(frame), 0.0, 10.0)
-  after = tab.bounding_boxes(css(parts))
-  expect after.size == before.size and after != before
+// Turns the wheel over `content`, which has to be at its top. Half of the window's rows of pixels
+// should then be in `frame`, and clear of all that stayed put there.
+fn expect_room(tab: BrowserTab, height: Int, frame: Str, content: Str) {
+  parts = css("{frame} :not({content}, svg *)")
+  before = tab.bounding_boxes(parts)
+  tab.scroll_by(css(content), 0.0, 10.0)
+  after = tab.bounding_boxes(parts)
+  if after == before {
+    // It's all in view, with nothing to scroll.
+    expect after.all(box => 0.0 <= box.y and box.y + box.height <= F64(height))
+    return
+  }
 
   still = after.filter(box => before.has(box))
   whole = tab.bounding_box(css(frame))
   rows = List.filled_by(height, y => BoundingBox { ..whole, y: F64(y) + 0.5, height: 0.01 })
-  rows.count(row => row.overlaps(whole) and not still.any(box => box.overlaps(row)))
-}
-
-fn expect_room_in_the_house(tab: BrowserTab, height: Int) {
-  expect 2 * rows_that_scroll(tab, height, "body", "main :not(svg *)") >= height
-}
-
-fn expect_room_in_the_scene(tab: BrowserTab, height: Int) {
-  expect 2 * rows_that_scroll(tab, height, ".scene", ".scene :not(.memories, svg *)") >= height
+  free = rows.count(row => row.overlaps(whole) and not still.any(box => box.overlaps(row)))
+  expect 2 * free >= height
 }
 
 test "zoomed in, half of the window shows the house or the story, and the game can be played" {
@@ -254,7 +254,7 @@ test "zoomed in, half of the window shows the house or the story, and the game c
   hallway.change_open(open => open.game.put_everything_back())
   tab = open_saved("hallway", json.encode(hallway))
   tab.resize(width, height)
-  expect_room_in_the_house(tab, height)
+  expect_room(tab, height, "main", "main")
   shelve(tab, "Fiddle", "apple crate")
   expect tab.is_visible("2 moves left")
   tab.click("Put everything back")
@@ -263,9 +263,78 @@ test "zoomed in, half of the window shows the house or the story, and the game c
   expect tab.is_visible("0 moves left")
   pass_years(tab, 1)
   tab.click("Age 1")
-  expect_room_in_the_scene(tab, height)
+  expect_room(tab, height, ".scene", ".memories")
   tab.click("Carry on")
   expect tab.count(css(".scene")) == 0 and tab.is_visible("Wren at 3")
+}
+
+test "in any window, what stays put covers half of the height at most" {
+  set_time_limit(300s)
+  width = each(320, 480, 640, 641, 992, 993)
+
+  // Everything that can stay put is at its tallest.
+  tab = open_longest_line()
+  saved = tab.stored(:local, "hallway") else panic("it was opened from a save")
+  tab.store(:local, "hallway", saved.replace(`"name":""`, `"name":"WWWWWWWWWWWWWWWW"`))
+  for height in [160, 256, 352, 353, 479, 480, 568] {
+    tab.resize(width, height)
+    tab.press_in("Matches", "enter")
+    tab.scroll_by(css("h1"), 0.0, -5000.0)
+
+    // On a desktop, the house itself stays put beside the notebook.
+    if width <= 992 or height <= 352 { expect_room(tab, height, "main", "main") }
+    tab.press_in("Age 1", "enter")
+    expect_room(tab, height, ".scene", ".memories")
+    tab.press("escape")
+    tab.press_in("Hallway", "enter")
+    expect_room(tab, height, ".hallway", ".along")
+    tab.press("escape")
+  }
+}
+
+test "in the shortest window, a notice covers half at most, and a question is all in view" {
+  tab = open_longest_line()
+  tab.resize(320, 160)
+  shelve(tab, "Clock", "armchair")
+  expect tab.bounding_box(css(".toast")).height <= 80.0
+  wait(10s)
+  tab.click("Hallway")
+  tab.click("Paint over No. 2")
+  whole = tab.bounding_box(css(".confirm"))
+  for part in tab.bounding_boxes(css(".confirm :is(h2, p, button)")) {
+    expect whole.y <= part.y and part.y + part.height <= whole.y + whole.height
+  }
+}
+
+// Chromium refuses a click on something that's covered, or can't be scrolled to.
+test "in a short window, every thing, shelf and button can be clicked" {
+  set_time_limit(240s)
+  (width, height) = each((320, 160), (320, 480), (641, 353), (1280, 160))
+  tab = open_longest_line()
+  tab.resize(width, height)
+  tab.click("Put everything back")
+  home = saved_in(tab).opened().game.home
+  for shelf in Shelf.all {
+    if home.thing_on(shelf) is some(thing) {
+      tab.click(capitalized(thing.label))
+      expect tab.attribute(capitalized(thing.label), "aria-pressed") == "true"
+      tab.press("escape")
+    } else {
+      shelve(tab, "Fiddle", shelf.label)
+      tab.click("Put everything back")
+    }
+  }
+
+  tab.click("Same as last time")
+  tab.click("Let the year go by")
+  for (button, title) in [("Younger", "When I was 1"), ("Older", "When I was 2")] {
+    tab.click(button)
+    expect tab.is_visible(title) and tab.bounding_box(css("#scene-title")).y >= 0.0
+  }
+
+  tab.click("Do this year differently")
+  paint_over(tab, 2)
+  expect saved_in(tab).kept.map(one => Int(one.number)) == [1, 3]
 }
 
 test "no two buttons in the house overlap, whatever is held" {

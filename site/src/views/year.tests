@@ -227,7 +227,7 @@ test "the line follows what another tab does with the original" {
 }
 
 // No line is longer than this one.
-fn open_longest_line() -> BrowserTab {
+pub fn open_longest_line() -> BrowserTab {
   hallway = copied_at(2, [
     (1, :shelve(:shell, :bed)), (1, :shelve(:letters, :crate)), (2, :shelve(:seeds, :bookcase_top)),
     (2, :shelve(:letters, :over_desk)), (2, :shelve(:tales, :bedroom_sill)),
