@@ -34,6 +34,9 @@ been tried only in Chromium.
   your next step is refused as above, and what this tab couldn't save is gone.
 - On a phone, a finished game's doorframe is drawn straight after the note. Tab follows that order
   only in browsers that have CSS `reading-flow`.
+- In any window from 320 by 160 up, what stays put over the house or a story covers half of the
+  height at most. In a short window, the year's controls and a scene's heading and buttons scroll
+  with the rest. A notice comes on top of that, until it goes or is dismissed.
 
 ## The hallway
 

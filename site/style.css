@@ -119,6 +119,19 @@ body,
   }
 }
 
+/* A short window, in which the controls don't float. The views' sheets have the same query. */
+@media (max-height: 22rem), (max-width: 40rem) and (height < 30rem) {
+  html,
+  html:has(.last-time) { --controls-room: 0.75rem }
+}
+
+/* Here a notice would cover most of the window, and a question would open below its title. */
+@media (max-height: 15rem) {
+  .toasts { --toasts-inset: 0.25rem 1rem auto auto }
+  .toast { padding-block: 0.25rem; line-height: 1.2 }
+  .confirm { max-height: 100dvh; padding-block: 0.4rem; line-height: 1.2 }
+}
+
 @media (prefers-reduced-motion: reduce) {
   * {
     animation: none !important;

@@ -66,10 +66,15 @@ p {
   font-size: 7.8cqw;
 }
 
-@media (max-width: 40rem) {
+@media (max-width: 40rem), (max-height: 22rem) {
   .doorframe {
     position: relative;
     top: 0;
+  }
+}
+
+@media (max-width: 40rem) {
+  .doorframe {
     justify-self: center;
     width: 16rem;
   }

@@ -31,7 +31,7 @@ h1 {
 }
 
 /* The notebook can be longer than the window, and scrolls past the house. */
-@media (width > 62rem) {
+@media (width > 62rem) and (height > 22rem) {
   .house {
     position: sticky;
     top: 0.75rem;

@@ -23,6 +23,12 @@ footer {
 header { justify-content: space-between }
 footer { align-items: center }
 
+/* A wide name wraps, or it would squeeze the heading onto three lines. */
+header p {
+  max-width: 60%;
+  overflow-wrap: break-word;
+}
+
 .redo {
   margin-inline: auto 0.4rem;
   border: 1px solid #dccdb2;
@@ -136,4 +142,10 @@ h4 {
   footer .primary,
   .redo { flex: auto; margin: 0; padding-inline: 0.5rem }
   .redo :global(svg) { display: none }
+}
+
+/* In a short window, the heading and the buttons scroll with the story. */
+@media (max-height: 22rem), (max-width: 40rem) and (height < 30rem) {
+  .scene { overflow-y: auto }
+  .memories { flex: none; overflow-y: visible }
 }

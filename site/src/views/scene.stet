@@ -14,6 +14,12 @@ import ../rules/quiet { quiet_story, why_quiet }
 pub view Scene(age: Age) {
   live memories = play.past.memories_at(age)
 
+  // In a short window, these buttons come at the end of the story.
+  fn turn_to(year: Int) {
+    play.open_scene(year)
+    Window.scroll_into_view("scene-title")
+  }
+
   <dialog.Dialog class="scene" aria-labelledby="scene-title" on.close={play.close_scene()}>
     <header>
       <h2 id="scene-title" tabindex="-1" autofocus>"When I was {age}"</h2>
@@ -24,13 +30,13 @@ pub view Scene(age: Age) {
       if @memories.is_empty() { <QuietYear age={age}/> }
     </div>
     <footer>
-      <button class="ghost" disabled={age == 1} on.click={play.open_scene(age - 1)}>
+      <button class="ghost" disabled={age == 1} on.click={turn_to(age - 1)}>
         <Icon name={icons.chevron_left}/>"Younger"
       </button>
       <button
         class="ghost"
         disabled={age == play.past.homes.size}
-        on.click={play.open_scene(age + 1)}
+        on.click={turn_to(age + 1)}
       >
         "Older"<Icon name={icons.chevron_right}/>
       </button>

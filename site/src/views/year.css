@@ -66,6 +66,8 @@ h2 {
     z-index: 2;
     inset: auto 0 0;
     max-width: 34rem;
+    max-height: 50dvh;
+    overflow-y: auto;
     margin-inline: auto;
     gap: 0.3rem;
     padding-block: 0.5rem;
@@ -94,4 +96,17 @@ h2 {
     line-height: 1.15;
     white-space: normal;
   }
+}
+
+/* A short window has no room for them to float, so they scroll with the page. */
+@media (max-height: 22rem), (max-width: 40rem) and (height < 30rem) {
+  .controls {
+    position: static;
+    max-height: none;
+    margin-inline: 0;
+    border-radius: 0.6rem;
+    box-shadow: none;
+  }
+
+  .hand { min-height: 4lh }
 }
