@@ -33,11 +33,7 @@ pub view Scene(age: Age) {
       <button class="ghost" disabled={age == 1} on.click={turn_to(age - 1)}>
         <Icon name={icons.chevron_left}/>"Younger"
       </button>
-      <button
-        class="ghost"
-        disabled={age == play.past.homes.size}
-        on.click={turn_to(age + 1)}
-      >
+      <button class="ghost" disabled={age == play.past.homes.size} on.click={turn_to(age + 1)}>
         "Older"<Icon name={icons.chevron_right}/>
       </button>
       <button class="redo" on.click={play.do_differently(age)}>

@@ -152,3 +152,18 @@ test "each kind of outcome has its own headline" {
   expect headline(:raises(:money)) == "An awkward question: “Are we poor?”"
   expect headline(:settles(:money)) == "An answer: “Are we poor?”"
 }
+
+test "a child who has said “That's June” still knows her two years later" {
+  tab = open_game(game_after([
+    (2, :shelve(:fiddle, :armchair)), (3, :shelve(:photograph, :armchair)),
+    (5, :shelve(:letters, :armchair)), (6, :shelve(:photograph, :bed)),
+  ]))
+  tab.click("Age 8")
+  expect tab.texts(css(".words h3")) == ["Photograph Make-believe", "Fiddle Music"]
+  expect tab.has_text(css(".passage"), "“That's June.”")
+  expect not tab.has_text(css(".passage"), "someone else")
+  tab.click("Older")
+  tab.click("Older")
+  expect tab.texts(css(".words h3")) == ["Radio Far places", "Old letters Family"]
+  expect tab.has_text(css(".passage"), ". June was sorry")
+}
