@@ -9,6 +9,7 @@ import ./prose { parse }
 import ./quiet { QuietReason, quiet_story }
 import ./sequels { sequel_of }
 import ./things { Thing }
+import ./vocabulary { named_in, speaks_of_a_stranger }
 
 const record: Str = embed "proofread.txt"
 
@@ -41,7 +42,8 @@ fn unread(all: Map<Text, Text>) -> List<Text> {
 
 // If this fails, read each passage that it names. A story may mention only its own thing, a sequel
 // only its two, an echo only its own and those that it marks, and a quiet year none, in any words
-// at all. Then put the line that's printed in proofread.txt, in place of the passage's old one.
+// at all. None may treat June as a stranger. Then put the line that's printed in proofread.txt, in
+// place of the passage's old one.
 test "every passage has been read for mentions, and is recorded in proofread.txt" {
   expect unread(passages()) == []
   expect record.lines().size == passages().size
@@ -52,4 +54,15 @@ test "a passage that's changed or new is named as unread, whatever its words" {
   var all = passages()
   all.get_or_insert(name, "").add(" I hid one in the spyglass.")
   expect unread(all).any(line => line.starts_with("{name}: "))
+}
+
+// A passage doesn't know what came before it, so it has to suit a child who already knows June.
+test "nobody is a stranger in a passage about June, her letters or her fiddle" {
+  var strange = List<Text>()
+  for name, passage in passages() {
+    is_hers = named_in(passage).any(thing => thing is :letters | :fiddle)
+    if is_hers and speaks_of_a_stranger(passage) { strange.push(name) }
+  }
+
+  expect strange == []
 }

@@ -19,11 +19,19 @@ table giveaways(thing: Thing) -> Str {
   :matches    => "match matches matchbox"
 }
 
-// The things that a reader would see in this text, whether or not they're marked.
-pub fn named_in(text: Str) -> List<Thing> {
+fn has_any_word(text: Str, wanted: Str) -> Bool {
   spaced = text.lower_ascii().bytes.map(byte => if byte is 'a'..='z' { byte } else { ' ' })
   words = spaced.words().list()
-  Thing.all.filter(thing => giveaways(thing).words().list().any(word => words.has(word.bytes)))
+  wanted.words().list().any(word => words.has(word.bytes))
+}
+
+// The things that a reader would see in this text, whether or not they're marked.
+pub fn named_in(text: Str) -> List<Thing> {
+  Thing.all.filter(thing => has_any_word(text, giveaways(thing)))
+}
+
+pub fn speaks_of_a_stranger(text: Str) -> Bool {
+  has_any_word(text, "somebody someone whoever stranger woman lady girl called named")
 }
 
 pub fn marked_in(passage: [Piece]) -> List<Thing> {
