@@ -36,7 +36,7 @@ been tried only in Chromium.
   only in browsers that have CSS `reading-flow`.
 - In any window from 320 by 160 up, what stays put over the house or a story covers half of the
   height at most. In a short window, the year's controls and a scene's heading and buttons scroll
-  with the rest. A notice comes on top of that, until it goes or is dismissed.
+  with the rest. Notices aren't counted, since they go by themselves or can be dismissed.
 
 ## The hallway
 
@@ -103,6 +103,8 @@ The brief leaves these open, so they're this page's choices.
   makes the first that it can in the table in site/src/rules/combinations.stet. June comes only in a
   later year than the one in which "Why didn't you write back?" lifts.
 - A fear keeps the child from its two things until another combination settles it.
+- Once June has been named, no later passage treats her as a stranger. Knowing her name isn't knowing
+  her in the photograph, so "Who is the other child?" can still be asked.
 - A story brings in a second thing only if that has been found, is within reach and isn't feared.
 - At eighteen the child takes the thing that's in the most memories, of those that they've found,
   don't fear, and can reach in the house as it was at 18, with the furniture counted as usual. A tie
@@ -233,7 +235,8 @@ happens again, `hallway.unread.2` and so on. A save from before the hallway goes
   or changed passage of a memory's prose, even a quiet year's, fails a test until it's recorded in
   site/src/rules/proofread.txt as having been read for mentions. The test names the passage and
   prints its line. It can't tell how well a passage was read, so a mention in other words gets past
-  if the reader misses it. Headings and the note aren't in the record.
+  if the reader misses it. Headings and the note aren't in the record. The passages about June's
+  letters and fiddle are also searched for words that would make her a stranger.
 - That the right story is told, and when it brings in a second thing, are only tested too. Working
   out a childhood is proved not to panic, unless a mark names a thing that doesn't exist, and a test
   reads every mark.

@@ -40,11 +40,11 @@ little tales story: 52061fa8ae7a
 little tales echo: 9b7f9bcef9c1
 little matches story: f6f2b501f4eb
 little matches echo: 34eae123e14d
-middle fiddle story: 0676b025c3ce
+middle fiddle story: d7ab681b48fc
 middle fiddle echo: 8ab21650beb8
 middle seeds story: 036e5155b99f
 middle seeds echo: 2622c911f62e
-middle letters story: 7b85a51a90ff
+middle letters story: d88d0285e56e
 middle letters echo: a680664eb013
 middle photograph story: 4ea361c448bf
 middle photograph echo: 2ad45ea05ff2
@@ -72,7 +72,7 @@ teen fiddle story: 7cde89b4853c
 teen fiddle echo: e9127483293a
 teen seeds story: 11669cdd764f
 teen seeds echo: 77d88e8b87dc
-teen letters story: dd957f0925cb
+teen letters story: f74f2b33341c
 teen letters echo: fce7fb84fad9
 teen photograph story: 0210af4cc227
 teen photograph echo: 55d477cf42e2
@@ -106,7 +106,7 @@ her_name sequel: e13f4f865a4b
 backs_of_the_cards sequel: 2864d945722e
 twelfth_letter sequel: 993d7f7d746a
 still_life sequel: 2b0c63c7c2d3
-june_comes sequel: fe4d0f32cc0a
+june_comes sequel: da15f74c07c4
 claws sequel: d4163a699fe4
 gale_warning sequel: 47b04d5f546b
 scorch_mark sequel: 61575a743174

@@ -44,8 +44,8 @@ pub fn sequel_of(combination: Combination) -> Literal {
       chose,” you said, not looking up. “It isn't the same as giving up.”
       """
     :june_comes => """
-      A woman with your chin came up the path. Nobody mentioned the [letters]. She picked up the
-      [fiddle], said that it was flat, and stayed for three weeks.
+      June came up the path, and she had your chin. Nobody mentioned the [letters]. She picked up
+      the [fiddle], said that it was flat, and stayed for three weeks.
       """
     :claws => """
       At night the [clock] went click, click, click, and I knew from the [tales] what has claws

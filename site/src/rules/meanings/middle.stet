@@ -7,8 +7,8 @@ pub fn meaning_of(thing: Thing) -> Meaning {
     :fiddle => Meaning {
       interest: :music,
       story: """
-        The [fiddle] had four pale spots worn on its neck. I put my fingers where someone else's
-        had been, and out came a tune, as if it had been waiting.
+        The [fiddle] had four pale spots worn on its neck. I fitted my fingers into them, and out
+        came a tune, as if it had been waiting.
         """,
       echo: "I propped up the [photograph] for an audience.",
     }
@@ -24,8 +24,8 @@ pub fn meaning_of(thing: Thing) -> Meaning {
       interest: :family,
       story: """
         I could read joined-up writing now, so I read the [letters], all eleven, with my back
-        against the door. Somebody called June was sorry. I hadn't known you were a person things
-        had happened to.
+        against the door. June was sorry in every one. I hadn't known you were a person things had
+        happened to.
         """,
       echo: "Unlike the [tales], they just stopped.",
     }

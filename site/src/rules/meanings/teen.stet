@@ -23,7 +23,7 @@ pub fn meaning_of(thing: Thing) -> Meaning {
     :letters => Meaning {
       interest: :family,
       story: """
-        Somebody had stopped speaking to me, and I sat up with the [letters] as if they were a
+        A friend had stopped speaking to me, and I sat up with the [letters] as if they were a
         manual. It takes nerve to write an eleventh time. In the morning I made you tea, unasked.
         """,
       echo: "I tied them up with a spare string from the [fiddle].",
