@@ -1,4 +1,8 @@
-import test_tabs { css, open_tab }
+import json
+import test_tabs { BrowserTab, css, open_tab }
+import ../rules/game { game_after }
+import ../rules/hallway as hallway_rules { Hallway, Upbringing }
+import ./hallway { open_saved }
 import ./house { pass_years, shelve }
 
 with test_tabs
@@ -33,4 +37,33 @@ test "a mark's button sits on its pencil line" {
   pass_years(tab, 1)
   (button, line) = (tab.bounding_box("Age 1"), tab.bounding_box(css(".pencil:not(.faint)")))
   expect (button.y + button.height - line.y).abs() < 2.0
+}
+
+fn finished_as(name: Str) -> Text {
+  json.encode(Hallway(first: Upbringing { ..Upbringing(), name, game: game_after([]) }))
+}
+
+// How tall the name is, in lines of the largest writing.
+fn lines_of_name(tab: BrowserTab) -> F64 {
+  tab.bounding_box(css(".name")).height / (tab.bounding_box(css(".doorframe")).width * 0.12 * 1.15)
+}
+
+fn expect_name_clear(tab: BrowserTab, name: Str) {
+  expect tab.texts(css(".name")) == [name] and not tab.overflows_horizontally(css(".name"))
+  written = tab.bounding_box(css(".name"))
+  expect written.y >= tab.bounding_box(css(".doorframe")).y
+  for mark in tab.bounding_boxes(css(".mark, .pencil")) {
+    expect written.y + written.height <= mark.y
+  }
+}
+
+test "a long name is all on the doorframe and touches no mark, and a short one is as large as ever" {
+  set_time_limit(120s)
+  name = each("Jean-Christophe", "Anne-Marie Smith", "WWWWWWWWWWWWWWWW", "Wren")
+  tab = open_saved("hallway", finished_as(name))
+  for (width, height) in [(1280, 900), (1366, 650), (390, 800)] {
+    tab.resize(width, height)
+    expect_name_clear(tab, name)
+    if name == "Wren" { expect (lines_of_name(tab) - 1.0).abs() < 0.01 }
+  }
 }
