@@ -1,4 +1,5 @@
 import json
+import random
 import test_tabs { BrowserTab, css, open_tab }
 import ../rules/game { game_after }
 import ../rules/hallway as hallway_rules { Hallway, Upbringing }
@@ -66,4 +67,23 @@ test "a long name is all on the doorframe and touches no mark, and a short one i
     expect_name_clear(tab, name)
     if name == "Wren" { expect (lines_of_name(tab) - 1.0).abs() < 0.01 }
   }
+}
+
+test "any name that the box accepts fits above the marks, and isn't shrunk to nothing" {
+  set_time_limit(240s)
+  (width, height) = each((320, 568), (800, 600), (1000, 500), (1920, 1200))
+  letters: List<Text> = ["W", "W", "W", "m", "e", "i", " ", "-", "漢", "ש", "☕", "‱"]
+  var rng = random.new(width)
+  drawn =
+    List.filled_by(12, _ => List.filled_by(16, _ => letters[rng.below(letters.size)]).join(""))
+
+  tab = open_saved("hallway", finished_as("Wren"))
+  tab.resize(width, height)
+  for name in drawn + ["W".repeat(16), "‱".repeat(16), "WW WWWWWWW WWWWW", "W WWWW W", "Jo"] {
+    tab.store(:local, "hallway", finished_as(name))
+    expect_name_clear(tab, name.words().list().join(" "))
+    expect lines_of_name(tab) > 0.99 and not tab.overflows_horizontally(css("html"))
+  }
+
+  expect lines_of_name(tab) < 1.01
 }
