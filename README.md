@@ -24,6 +24,7 @@ been tried only in Chromium.
   go by.
 - A mark on the doorframe opens its year at any time. The game is saved in the browser, and a
   browser that's killed may lose its last minute.
+- A long name is written smaller on the doorframe, until all of it is clear of the highest mark.
 - Only the arrangements are saved. A later version may reword a passage, but never change what was
   picked up or combined.
 - Tabs share the hallway, and which childhood is open. If another tab has changed either since you

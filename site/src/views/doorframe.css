@@ -57,7 +57,6 @@ p {
 
 .name {
   top: 4.5%;
-  font-size: 12cqw;
   overflow-wrap: anywhere;
 }
 

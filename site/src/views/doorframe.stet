@@ -1,4 +1,6 @@
 // The doorframe, with a pencil mark for each year. A mark opens that year's scene.
+import page
+import viewport
 import ../art/child { Child }
 import ../art/doorway { Cat, Outdoors, Woodwork }
 import ../art/movables { ThingIcon }
@@ -20,7 +22,7 @@ pub view Doorframe() {
       }
       <Cat/>
     </svg>
-    <p class="name">{play.name}</p>
+    <Name/>
     for age in 1..=play.past.homes.size { <Mark age={age}/> }
     <p class="invitation">
       if play.past.homes.is_empty() {
@@ -30,6 +32,39 @@ pub view Doorframe() {
       }
     </p>
   </nav>
+}
+
+// The name's usual size, and the height that it has above the mark for 18, in hundredths of the
+// doorframe's width.
+const full_size = 12.0
+const room_for_name = 30.0
+
+// How many lines a name takes depends on the reader's fonts, so it's measured.
+view Name() {
+  var size = full_size
+
+  task shrink_to_fit {
+    restart on play.name, viewport.width, viewport.height
+
+    @size = full_size
+
+    // A few plain letters fit in any font, and a test that measures nothing needs no Chromium.
+    if play.name.size <= 4 and play.name.char_count() == play.name.size { return }
+    await next_draw()
+    while @size > 1.0 and is_name_too_large() {
+      @size -= 0.5
+      await next_draw()
+    }
+  }
+
+  <p class="name" style.font-size="{@size}cqw"><span>{play.name}</span></p>
+}
+
+fn is_name_too_large() -> Bool {
+  frame = page.rect(".doorframe") else return false
+  lines = page.rect(".doorframe .name") else return false
+  letters = page.rect(".doorframe .name span") else return false
+  lines.height > frame.width * room_for_name / 100.0 or letters.width > lines.width + 1.0
 }
 
 // Marks go on alternate sides, since the last few are too close to share one. None is quite level.
