@@ -19,6 +19,10 @@ been tried only in Chromium.
 - Drag a thing to a shelf, or click it and then click a free shelf. Tab and Enter work too, and
   Escape puts it down. Dragging one thing onto another swaps them, which moves two. Without
   dragging, go by way of a free shelf, which costs no more.
+- A drag doesn't scroll the page. So on a phone, for a room that's out of view, tap the thing and
+  then the shelf.
+- The names under "First found at" are tooltips, which a mouse or the keyboard shows, but not a
+  finger.
 - Carry the stool or the stepladder to a room to raise the line there.
 - The things that sparkle are the ones that the child will go for. When you're ready, let the year
   go by.
@@ -46,13 +50,14 @@ been tried only in Chromium.
 - "Hallway" shows their doorframes in order, and choosing one opens it. "Start another childhood"
   adds a new one and opens it, without asking. With twelve kept, adding one in any way is refused.
 - Only "Paint over" removes one, and it asks first. The question gives its number and name, and the
-  age on its plaque or that it's finished. If that was the open one, the highest-numbered opens, or a
-  new one if none is left.
+  age on its plaque or that it's finished. If that was the open one, the highest-numbered opens, or
+  a new one if none is left.
 - "Do this year differently", in the scene at 7, adds and opens a copy with the same name, look and
   first six years. The house is as it was arranged for 7, with those moves spent.
 - A copy *parts* from the childhood that it was copied from in the first year that both have lived
   in which the things picked up, their order or their combinations differ. The hallway says when
-  that was, or that it hasn't happened, for as long as the original is kept.
+  that was, or that it hasn't happened, for as long as the original is kept. One that hasn't parted
+  may still take a different keepsake.
 - The scrapbook has each combination from the years gone by in the childhoods that are kept, and
   each calling from their notes. Choosing one opens the lowest-numbered childhood that has it, at
   that scene or the note. The blanks all come last, so that their places give nothing away.
@@ -60,7 +65,9 @@ been tried only in Chromium.
   from it. So a tab that still has the old page open can't harm the hallway, and what's played in
   that tab doesn't reach it.
 - If a saved childhood can't be read, the page says so, sets its text aside, and treats it as
-  painted over. The others stay. If it was the only one, the new one takes the next number.
+  painted over. The others stay. If it was the only one, the new one takes the next number. The
+  page can't restore a childhood that was set aside, and its notice about a save that was cut short
+  may count too few losses.
 - A tab that had read a childhood before it was damaged keeps it, and saves it again at its next
   step. That step is refused, and the childhood lost, if what's left shows that another tab has
   played since.
@@ -74,16 +81,11 @@ been tried only in Chromium.
   doesn't go by. The button is disabled when all that's listed is already in place.
 - There's no line or button if the childhood isn't a copy, its original has been painted over, or
   that year hasn't yet gone by in the original.
-
-The ticket leaves three cases open, so these are for the owner to confirm.
-
-- **One of the shelves has something on it that isn't listed.** Two things can't share a shelf, and
-  a swap would undo one of your own changes. So the button moves nothing, and says what's there.
-- **With your own moves, it would come to more than three.** The limit holds, so the button moves
-  nothing, and says why. In both cases you can make room and press it again, or make the moves that
-  you want by hand.
-- **A copy gets ahead of its original.** There's no button in those years, so if the original is
-  then played on with moves of its own, the two may part, though you moved nothing in the copy.
+- The button moves nothing, and says why, if one of the shelves is taken by something that isn't
+  listed, or if with your own moves it would come to more than three. You can make room and press it
+  again. Making room can itself cost a move too many, and then you choose the moves by hand.
+- A copy that gets ahead of its original has no button in those years. If the original is then
+  played on with moves of its own, the two may part, though you moved nothing in the copy.
 
 ## How the child behaves
 
@@ -104,12 +106,13 @@ The brief leaves these open, so they're this page's choices.
   makes the first that it can in the table in site/src/rules/combinations.stet. June comes only in a
   later year than the one in which "Why didn't you write back?" lifts.
 - A fear keeps the child from its two things until another combination settles it.
-- Once June has been named, no later passage treats her as a stranger. Knowing her name isn't knowing
-  her in the photograph, so "Who is the other child?" can still be asked.
+- Once June has been named, no later passage treats her as a stranger. Knowing her name isn't
+  knowing her in the photograph, so "Who is the other child?" can still be asked.
 - A story brings in a second thing only if that has been found, is within reach and isn't feared.
 - At eighteen the child takes the thing that's in the most memories, of those that they've found,
   don't fear, and can reach in the house as it was at 18, with the furniture counted as usual. A tie
-  goes to the one that was found first.
+  goes to the one that was found first. A memory counts for the thing that was picked up and for a
+  combination's two things, but not for a story's second thing.
 
 ## When a worry lifts
 
@@ -248,8 +251,9 @@ happens again, `hallway.unread.2` and so on. A save from before the hallway goes
 - **Everything that's drawn or clicked is only tested:** that the page passes the rules the right
   values and shows their answers, the lines of reach, the marks, the notebook and its order, the
   pictures, the hallway, the scrapbook's blanks, what's said of each thing and of a quiet year,
-  dragging, saving, and two tabs at once. Saving is tried through 80 drawn sittings, in which the
-  storage fills, is freed, is damaged and is saved by another tab.
+  the fit of names and of short windows, dragging, saving, and two tabs at once. Saving is tried
+  through 80 drawn sittings, in which the storage fills, is freed, is damaged and is saved by
+  another tab.
 - **The rest of the note is only tested,** including which thing the child chooses to take, and
   whether they've worked out who the other child was.
 
