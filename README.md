@@ -109,6 +109,9 @@ The brief leaves these open, so they're this page's choices.
 - Once June has been named, no later passage treats her as a stranger. Knowing her name isn't
   knowing her in the photograph, so "Who is the other child?" can still be asked.
 - A story brings in a second thing only if that has been found, is within reach and isn't feared.
+- The calling in the child's note comes from their two strongest interests at eighteen. Of two that
+  are equally strong, the one that's higher in the notebook wins. Each of the fifteen pairs has its
+  own calling, whichever of its two is the stronger.
 - At eighteen the child takes the thing that's in the most memories, of those that they've found,
   don't fear, and can reach in the house as it was at 18, with the furniture counted as usual. A tie
   goes to the one that was found first. A memory counts for the thing that was picked up and for a
