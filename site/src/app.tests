@@ -2,11 +2,10 @@ import json
 import test_tabs { BoundingBox, BrowserTab, css, open_blank_tab, open_tab, wait }
 import ./captions { capitalized, forecast_line }
 import ./play { saved_in }
-import ./rules/childhood { moves_from }
-import ./rules/game { Game, game_after, save_of }
+import ./rules/game { Game }
 import ./rules/house as plan { Home, Move, Shelf }
-import ./rules/last_time { copied_at }
 import ./rules/model { Event, Model }
+import ./rules/samples { copied_at, game_after, game_arranged, moves_from, save_of }
 import ./rules/things { Thing }
 import ./rules/vocabulary { named_in }
 import ./views/hallway { do_differently, open_childhood, open_saved, paint_over, start_another }
@@ -416,12 +415,11 @@ test "the page shows each year as the model lives it, and an earlier one as it w
   seed = each(0..36)
   age = seed % 18 + 1
   earlier = if seed < 18 { max(age - 1, 1) } else { (age + 1) / 2 }
-  var game = Game(), models: List<Model> = [Model {}], years = List<List<Event>>()
-  for year, moves in moves_from(seed)[..age] {
-    if year > 0 { game.pass_a_year() }
-    for move in moves { _ = game.rearrange(move) }
+  var game = game_arranged(moves_from(seed)[..age])
+  var models: List<Model> = [Model {}], years = List<List<Event>>()
+  for year, home in game.years + [game.home] {
     var model = models[year]
-    years.push(model.live(game.home))
+    years.push(model.live(home))
     models.push(model)
   }
 

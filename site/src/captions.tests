@@ -1,6 +1,6 @@
-import ./rules/childhood { raised_by }
 import ./rules/growth { last_age }
 import ./rules/house { Move }
+import ./rules/samples { raised_by }
 
 test "what's said of each thing is borne out by what the child then does" (years: [[Move; 3]; 18]) {
   whole = raised_by(years.map(moves => moves.map(move => move)))

@@ -1,7 +1,6 @@
 import random
 import test_tabs { BrowserTab, css, open_tab, wait }
-import ./rules/game { game_after }
-import ./rules/hallway as hallway_rules { hallway_of }
+import ./rules/samples { game_after, hallway_of }
 import ./views/hallway as hallway_view { doors, open_saved }
 import ./views/house as house_view { pass_years, shelve }
 import ./views/scrapbook { expect_counts }

@@ -1,25 +1,14 @@
 import codec
-import random
 import sha256 { Sha256 }
 import ./forecast { forecast_for }
 import ./growth { Stage }
-import ./house { Move, Room, Shelf }
+import ./house { Move, Shelf }
 import ./meaning { Interest }
 import ./mind { open_worries, strength }
 import ./model { Event, Model }
 import ./prose { parse, plain_text }
+import ./samples { moves_from, raised_by }
 import ./vocabulary { marked_in, named_in }
-
-// Makes each year's moves, and then lives that year.
-pub fn raised_by(years: [List<Move>]) -> Childhood {
-  var home = Home(), childhood = Childhood()
-  for moves in years {
-    for move in moves { home.apply(move) }
-    childhood.live_a_year(home)
-  }
-
-  childhood
-}
 
 fn things_at(childhood: Childhood, age: Age) -> List<Thing> {
   childhood.memories_at(age).map(memory => memory.thing)
@@ -82,18 +71,6 @@ test "a thing that's put back out of reach combines with nothing" {
   expect raised_by([[], [], [], []]).memories[3].worry() is some(:sea)
   spared = raised_by([[], [], [], [:shelve(:radio, :ledge)]]).memories[3]
   expect spared.thing == :shell and spared.combination is none
-}
-
-// Three moves a year, which are the same for the same seed.
-pub fn moves_from(seed: Int) -> List<List<Move>> {
-  var rng = random.new(seed)
-  List.filled_by(last_age, _ => List.filled_by(3, _ => {
-    if rng.below(6) == 0 {
-      Move.carry(Furniture.all[rng.below(Furniture.all.size)], Room.all[rng.below(Room.all.size)])
-    } else {
-      Move.shelve(Thing.all[rng.below(Thing.all.size)], Shelf.all[rng.below(Shelf.all.size)])
-    }
-  }))
 }
 
 // Only the arrangements are saved, so if this digest changes, saved childhoods are being retold.

@@ -1,7 +1,6 @@
-import ./childhood { moves_from, raised_by }
 import ./house { Move }
 import ./model { Model }
-import ./mind { memory_of }
+import ./samples { memory_of, moves_from, raised_by }
 import ./vocabulary { named_in }
 
 test "the calling comes from the two strongest interests, in either order" {

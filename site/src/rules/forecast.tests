@@ -1,7 +1,6 @@
 import ../captions { forecast_line }
-import ./childhood { raised_by }
 import ./house { Move }
-import ./mind { memory_of }
+import ./samples { memory_of, raised_by }
 import ./vocabulary { named_in }
 
 test "each worry has its own age" {

@@ -1,4 +1,5 @@
 import ./house { Shelf }
+import ./samples { save_of }
 
 test "three things can be moved in a year, as often as you like" {
   var game = Game()
@@ -52,31 +53,6 @@ test "a saved game reads back, unless it has two things on one shelf" {
   saved = json.encode(Game())
   expect json.try_decode<Game>(saved) == Game()
   expect json.try_decode<Game>(saved.replace("wardrobe", "mantel")) is none
-}
-
-// A finished game, in which each of these moves was made at its age, and no others.
-pub fn game_after(moves: [(Int, Move)]) -> Game {
-  var game = Game()
-  while not game.is_over() {
-    for (age, move) in moves {
-      if age == game.age() { expect game.rearrange(move) }
-    }
-
-    game.pass_a_year()
-  }
-
-  game
-}
-
-// A save as it might be written by hand. Each year's moves are made, however many there are.
-pub fn save_of(years: [List<Move>]) -> Text {
-  var home = Home(), homes = List<Home>()
-  for moves in years {
-    for move in moves { home.apply(move) }
-    homes.push(home)
-  }
-
-  "\{\"years\":{json.encode(homes)},\"home\":{json.encode(home)}}"
 }
 
 test "a save is refused if any one of its years moved four things" {

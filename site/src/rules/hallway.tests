@@ -1,20 +1,4 @@
-import ./game { game_after }
-
-pub fn numbers_in(hallway: Hallway) -> List<Int> { hallway.kept.map(one => Int(one.number)) }
-
-// Each child has lived one year more than the last, and the last is open.
-pub fn hallway_of(names: [Str]) -> Hallway {
-  var hallway = Hallway()
-  for i, name in names {
-    if i > 0 { expect hallway.start_another() }
-    hallway.change_open(open => {
-      open.name = name
-      for _ in 0..=i { open.game.pass_a_year() }
-    })
-  }
-
-  hallway
-}
+import ./samples { game_after, hallway_of, numbers_in }
 
 test "each childhood keeps its own name and years" {
   var hallway = hallway_of(["Ada", "Bo", "Cy"])

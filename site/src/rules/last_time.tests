@@ -1,15 +1,7 @@
-import ./childhood { moves_from }
-import ./game { game_after }
 import ./hallway { Upbringing }
 import ./house { Shelf }
 import ./lives { lives_in, parting_age }
-
-// No. 1 made these moves at these ages, and is over. No. 2 is its copy from this age, and is open.
-pub fn copied_at(age: Int, moves: [(Int, Move)]) -> Hallway {
-  var hallway = Hallway(first: Upbringing { ..Upbringing(), game: game_after(moves) })
-  expect hallway.do_differently(age)
-  hallway
-}
+import ./samples { copied_at, game_lived, moves_from }
 
 test "last time's moves are in the notebook's order, then the stool, then the stepladder" {
   age = each(1, 2, 18)
@@ -79,12 +71,7 @@ test "a move that gives one back makes room for the rest" {
 }
 
 test "a copy that only follows its original has its house in every year" (seed: u16) {
-  var hallway = Hallway()
-  for moves in moves_from(seed) {
-    arrange(edit hallway, moves)
-    hallway.change_open(open => open.game.pass_a_year())
-  }
-
+  var hallway = Hallway(first: Upbringing { ..Upbringing(), game: game_lived(moves_from(seed)) })
   expect hallway.do_differently(seed % 18 + 1)
   while not hallway.opened().game.is_over() {
     do_as_last_time(edit hallway)

@@ -1,4 +1,4 @@
-import ./childhood { raised_by }
+import ./samples { raised_by }
 
 test "a year that only one of them has lived isn't a parting" {
   (short, long) = (raised_by([[]]), raised_by([[], [:shelve(:fiddle, :bed)]]))

@@ -1,20 +1,8 @@
 import ./prose { parse }
+import ./samples { memory_of }
 import ./sequels { sequel_of }
 import ./vocabulary { marked_in, named_in }
 import ./worries { hint_for }
-
-pub fn memory_of(age: Age, thing: Thing, combination: Combination? = none) -> Memory {
-  Memory {
-    age,
-    thing,
-    shelf: :bed,
-    step: none,
-    is_discovery: true,
-    story: [],
-    combination,
-    sequel: [],
-  }
-}
 
 test "a combination needs both things, and the right age" {
   expect combine([], 6, :fiddle, [:fiddle, :radio]) == Combination.playing_along

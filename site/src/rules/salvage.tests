@@ -1,4 +1,4 @@
-import ./hallway { hallway_of, numbers_in }
+import ./samples { hallway_of, numbers_in }
 
 // No. 4 has been painted over, and No. 2 is open. The names look like parts of a save.
 fn three() -> Hallway {

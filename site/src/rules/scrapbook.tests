@@ -2,13 +2,13 @@
 // must never call the code that it checks.
 import json
 import random
-import ./childhood { moves_from }
 import ./farewell { calling_of_points }
 import ./hallway { Hallway }
 import ./house { Furniture, Home, Move }
 import ./last_time { do_as_last_time, moves_last_time }
 import ./lives { lives_in, original_of, parting_age }
 import ./model { Model }
+import ./samples { moves_from }
 import ./things { Thing }
 
 data Year { home: Home, child: Model, events: List<(Thing, Combination?)> }

@@ -1,8 +1,8 @@
 import json
 import random
 import test_tabs { BrowserTab, css, open_tab }
-import ../rules/game { game_after }
 import ../rules/hallway as hallway_rules { Hallway, Upbringing }
+import ../rules/samples { game_after }
 import ./hallway { open_saved }
 import ./house { pass_years, shelve }
 

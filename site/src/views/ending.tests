@@ -1,6 +1,6 @@
 import test_tabs { css, open_tab, role, wait }
-import ../rules/game { game_after }
 import ../rules/house as house_rules { Room }
+import ../rules/samples { game_after }
 import ./house { pass_years }
 import ./notebook { open_game }
 

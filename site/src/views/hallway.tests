@@ -1,8 +1,7 @@
 import json
 import test_tabs { BrowserTab, css, open_blank_tab, open_tab }
 import ../play { saved_in }
-import ../rules/hallway { hallway_of }
-import ../rules/last_time { copied_at }
+import ../rules/samples { copied_at, hallway_of }
 import ./house { pass_years, shelve }
 
 with test_tabs

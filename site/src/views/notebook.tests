@@ -4,6 +4,7 @@ import ../rules/farewell { lingers_in }
 import ../rules/game { Game }
 import ../rules/growth { Age }
 import ../rules/house as house_rules { Move }
+import ../rules/samples { game_arranged }
 import ../rules/worries { Worry }
 import ./house { pass_years, shelve }
 
@@ -187,13 +188,7 @@ fn is_shown(tab: BrowserTab, worry: Worry) -> Bool {
 
 test "a worry goes just when the notebook promised it" (years: [[Move; 3]; 18], age: Age) {
   set_time_limit(120s)
-  var game = Game()
-  for year, moves in years[..age] {
-    if year > 0 { game.pass_a_year() }
-    for move in moves { _ = game.rearrange(move) }
-  }
-
-  tab = open_game(game)
+  tab = open_game(game_arranged(years[..age].map(moves => moves.map(move => move))))
   expect tab.is_visible("Wren at {age}")
   before = listed(tab)
   if before.is_empty() { return }

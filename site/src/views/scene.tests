@@ -1,7 +1,7 @@
 import test_tabs { css, open_tab }
-import ../rules/childhood { moves_from, raised_in }
-import ../rules/game { Game, game_after }
+import ../rules/childhood { raised_in }
 import ../rules/prose { plain_text }
+import ../rules/samples { game_after, game_lived, moves_from }
 import ../rules/things { Thing }
 import ./house { pass_years, shelve }
 import ./notebook { open_game }
@@ -96,12 +96,7 @@ test "a quiet year blames the shelves just if bringing something down would have
   set_time_limit(480s)
   var answers = Set<Bool>()
   for seed in 0..1000 {
-    var game = Game()
-    for moves in moves_from(seed) {
-      for move in moves { _ = game.rearrange(move) }
-      game.pass_a_year()
-    }
-
+    game = game_lived(moves_from(seed))
     whole = raised_in(game.years)
     for i, home in game.years {
       if not whole.memories_at(i + 1).is_empty() { continue }

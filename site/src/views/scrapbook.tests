@@ -1,8 +1,8 @@
 import json
 import test_tabs { BrowserTab, css, open_tab }
 import ../art/child { Look }
-import ../rules/childhood { moves_from }
 import ../rules/hallway as hallway_rules { Hallway }
+import ../rules/samples { game_lived, moves_from }
 import ./hallway { do_differently, doors, open_saved, paint_over, read_in_hallway }
 import ./house { pass_years, shelve }
 
@@ -116,13 +116,10 @@ fn twelve_grown() -> Hallway {
   var twelve = Hallway()
   for seed in 0..12 {
     if seed > 0 { expect twelve.start_another() }
-    for moves in moves_from(seed) {
-      twelve.change_open(open => {
-        open.look = Look.all[seed % 4]
-        for move in moves { _ = open.game.rearrange(move) }
-        open.game.pass_a_year()
-      })
-    }
+    twelve.change_open(open => {
+      open.look = Look.all[seed % 4]
+      open.game = game_lived(moves_from(seed))
+    })
   }
 
   twelve

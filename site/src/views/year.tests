@@ -2,7 +2,7 @@ import json
 import test_tabs { BrowserTab, css, open_blank_tab, open_tab }
 import ../play { saved_in }
 import ../rules/hallway as hallway_rules { Hallway }
-import ../rules/last_time { copied_at }
+import ../rules/samples { copied_at }
 import ./hallway { do_differently, doors, open_childhood, open_saved, paint_over }
 import ./house as house_view { pass_years, shelve }
 
