@@ -1,17 +1,16 @@
 import json
 import test_tabs { BoundingBox, BrowserTab, css, open_blank_tab, open_tab, wait }
 import ./captions { capitalized, forecast_line }
-import ./play { saved_in }
+import ./helpers {
+  do_differently, listed_worries, open_childhood, open_game, open_hallway, open_longest_line,
+  paint_over, pass_years, saved_in, shelve, start_another,
+}
 import ./rules/game { Game }
 import ./rules/house as plan { Home, Move, Shelf }
 import ./rules/model { Event, Model }
 import ./rules/samples { copied_at, game_after, game_arranged, moves_from, save_of }
 import ./rules/things { Thing }
 import ./rules/vocabulary { named_in }
-import ./views/hallway { do_differently, open_childhood, open_saved, paint_over, start_another }
-import ./views/house { pass_years, shelve }
-import ./views/notebook { listed, open_game }
-import ./views/year { open_longest_line }
 
 with test_tabs
 
@@ -251,7 +250,7 @@ test "zoomed in, half of the window shows the house or the story, and the game c
     (2, :shelve(:fiddle, :crate)), (2, :shelve(:letters, :bed)), (2, :carry(:stool, :study)),
   ])
   hallway.change_open(open => open.game.put_everything_back())
-  tab = open_saved("hallway", json.encode(hallway))
+  tab = open_hallway(hallway)
   tab.resize(width, height)
   expect_room(tab, height, "main", "main")
   shelve(tab, "Fiddle", "apple crate")
@@ -402,7 +401,7 @@ fn expect_notebook(tab: BrowserTab, model: Model, home: Home) {
   expect tab.texts(css(".points")) == model.points.map(points => "{points}")
   expect tab.texts(css(".discoveries .age"))
     == Thing.all.map(thing => if model.found.get(thing) is some(age) { "{age}" } else { "·" })
-  expect listed(tab) == model.worries().map(worry => {
+  expect listed_worries(tab) == model.worries().map(worry => {
     (
       worry,
       if model.forecast(home, worry) is some(forecast) { forecast_line(forecast) } else { "" },

@@ -1,9 +1,12 @@
+import json
 import random
 import test_tabs { BrowserTab, css, open_tab, wait }
-import ./rules/samples { game_after, hallway_of }
-import ./views/hallway as hallway_view { doors, open_saved }
-import ./views/house as house_view { pass_years, shelve }
-import ./views/scrapbook { expect_counts }
+import ./helpers {
+  doors, expect_counts, open_game, open_hallway, open_saved, pass_years, place_of, saved_in, shelve,
+  toasts_in,
+}
+import ./rules/game { Game }
+import ./rules/samples { game_after, game_arranged, game_lived, hallway_of, moves_from }
 
 with test_tabs
 
@@ -23,8 +26,8 @@ fn save_from_before_the_hallway() -> Text {
 fn expect_ada_as_she_was(tab: BrowserTab) {
   expect tab.is_visible("Ada at 9") and tab.is_visible("2 moves left")
   expect tab.count(css(`.doorframe g[fill="#2f2320"]`)) == 1
-  expect (tab.attribute("Fiddle", "data-tip") else "").starts_with("Fiddle, on the apple crate.")
-  expect (tab.attribute("Old letters", "data-tip") else "").starts_with("Old letters, on the bed.")
+  expect place_of(tab, "Fiddle") == "on the apple crate"
+  expect place_of(tab, "Old letters") == "on the bed"
 }
 
 test "a save from before the hallway opens as No. 1, and keeps its half-arranged year" {
@@ -35,8 +38,37 @@ test "a save from before the hallway opens as No. 1, and keeps its half-arranged
   tab.click("Start another childhood")
   expect tab.is_visible("Wren at 1")
   tab.reload()
-  hallway_view.open_childhood(tab, 1)
+  helpers.open_childhood(tab, 1)
   expect_ada_as_she_was(tab)
+}
+
+// A save from before the hallway needn't have a name or a look.
+fn open_old_game(game: Game) -> BrowserTab {
+  open_saved("childhood", "\{\"game\":{json.encode(game)}}")
+}
+
+test "any game from before the hallway shows just as it would in one" {
+  set_time_limit(120s)
+  moves = moves_from(each(0..3))
+  game = each([
+    game_arranged(moves[..1]),
+    game_arranged(moves[..7]),
+    game_arranged(moves),
+    game_lived(moves),
+  ])
+  tab = open_old_game(game)
+  shown = tab.screen()
+  tab.store(:local, "childhood", none)
+  expect tab.is_visible("Wren at 1") and tab.is_visible("3 moves left")
+  expect open_game(game).screen() == shown
+}
+
+test "two tabs that opened a save from before the hallway both follow its first step" {
+  (tab, other) = (open_old_game(game_arranged([[], [], []])), open_tab("/"))
+  shelve(other, "Old letters", "bed")
+  expect place_of(tab, "Old letters") == "on the bed"
+  pass_years(tab, 1)
+  expect tab.is_visible("Wren at 4") and other.is_visible("Wren at 4") and toasts_in(tab) == []
 }
 
 const one_lost = "A saved childhood couldn't be read, so it has been painted over."
@@ -47,20 +79,16 @@ fn three_with_the_second_open() -> Hallway {
   three
 }
 
-// The hallway's text, in which two of the second childhood's things share a shelf.
-fn with_the_second_damaged(whole: Hallway) -> Text {
-  own = json.encode(whole.kept[1])
+// The hallway's text, in which two of this childhood's things share a shelf.
+fn with_damage_to(number: Int, whole: Hallway) -> Text {
+  own = json.encode(whole.kept.first_where(one => one.number == number) else panic("it's kept"))
   json.encode(whole).replace(own, own.replace("alcove", "desk"))
-}
-
-pub fn saved_in(tab: BrowserTab) -> Hallway {
-  json.decode<Hallway>(tab.stored(:local, "hallway") else "")
 }
 
 test "a childhood that can't be read is painted over and set aside, and the others stay" {
   three = three_with_the_second_open()
-  tab = open_saved("hallway", json.encode(three))
-  damaged = with_the_second_damaged(three)
+  tab = open_hallway(three)
+  damaged = with_damage_to(2, three)
   tab.store(:local, "hallway", damaged)
   tab.reload()
   expect tab.is_visible(one_lost)
@@ -75,9 +103,9 @@ test "a childhood that can't be read is painted over and set aside, and the othe
 
 test "a tab that had read a childhood before it was damaged saves it again" {
   three = three_with_the_second_open()
-  tab = open_saved("hallway", json.encode(three))
-  tab.store(:local, "hallway", with_the_second_damaged(three), is_heard: each(true, false))
-  hallway_view.start_another(tab)
+  tab = open_hallway(three)
+  tab.store(:local, "hallway", with_damage_to(2, three), is_heard: each(true, false))
+  helpers.start_another(tab)
   expect tab.count(css(".toast")) == 0 and saved_in(tab).kept[..3] == three.kept
 }
 
@@ -85,12 +113,12 @@ test "a tab doesn't save over what another has added to a hallway that's since b
   three = three_with_the_second_open()
   tab = open_saved(
     "hallway",
-    if each(true, false) { json.encode(three) } else { with_the_second_damaged(three) },
+    if each(true, false) { json.encode(three) } else { with_damage_to(2, three) },
   )
   var later = copy three
   later.choose(1)
   later.change_open(open => open.game.pass_a_year())
-  damaged = with_the_second_damaged(later)
+  damaged = with_damage_to(2, later)
   tab.store(:local, "hallway", damaged, is_heard: each(true, false))
   tab.click("Let the year go by")
   expect tab.count(css(".toast"), showing: "another tab") == 1
@@ -106,7 +134,7 @@ test "a damaged hallway doesn't bring back the save from before it" {
 }
 
 test "what's left of a damaged hallway can be played when it can't be saved" {
-  damaged = with_the_second_damaged(three_with_the_second_open())
+  damaged = with_damage_to(2, three_with_the_second_open())
   tab = open_saved("hallway", damaged)
   tab.set_storage_full(true)
   pass_years(tab, 2)
@@ -115,10 +143,6 @@ test "what's left of a damaged hallway can be played when it can't be saved" {
 
 const unsaved_notice = "Your changes couldn't be saved on this device."
 const refusal = "The game has changed in another tab, so nothing was done."
-
-fn toasts_in(tab: BrowserTab) -> List<Text> {
-  tab.texts(css(".toast")).map(text => text.replace(" ×", ""))
-}
 
 // No. 1 is finished, and No. 2 is open at 6.
 fn second_at_six() -> Hallway {
@@ -134,7 +158,7 @@ fn second_at_six() -> Hallway {
 
 // The storage is left full, and the tab shows 7.
 fn open_with_an_unsaved_year() -> BrowserTab {
-  tab = open_saved("hallway", json.encode(second_at_six()))
+  tab = open_hallway(second_at_six())
   tab.set_storage_full(true)
   pass_years(tab, 1)
   expect tab.is_visible(unsaved_notice)
@@ -150,7 +174,7 @@ test "after a failed save, a tab follows another that painted over to make room,
 
   // Unlike a real one, the simulated storage wouldn't take even a shorter save.
   tab.set_storage_full(false)
-  hallway_view.paint_over(other, 1)
+  helpers.paint_over(other, 1)
   other.close()
   tab.click("Let the year go by")
   expect toasts_in(tab) == [refusal]
@@ -168,15 +192,11 @@ test "after a failed save, a tab follows another's move, and saves again" {
   other.close()
   tab.click("Let the year go by")
   expect toasts_in(tab) == [refusal]
-  expect tab.is_visible("Wren at 6") and is_fiddle_on_the_bed(tab)
+  expect tab.is_visible("Wren at 6") and place_of(tab, "Fiddle") == "on the bed"
   pass_years(tab, 1)
   tab.reload()
-  expect tab.is_visible("Wren at 7") and is_fiddle_on_the_bed(tab)
+  expect tab.is_visible("Wren at 7") and place_of(tab, "Fiddle") == "on the bed"
   expect saved_in(tab).kept[0] == second_at_six().kept[0]
-}
-
-fn is_fiddle_on_the_bed(tab: BrowserTab) -> Bool {
-  (tab.attribute("Fiddle", "data-tip") else "").starts_with("Fiddle, on the bed.")
 }
 
 test "with no other tab, unsaved years are kept, and saved once there's room" {
@@ -196,7 +216,7 @@ test "after a failed save, a fourth move is told of another tab's change like an
   }
 
   tab.set_storage_full(false)
-  hallway_view.paint_over(open_tab("/"), 1)
+  helpers.paint_over(open_tab("/"), 1)
   shelve(tab, "Seashell", "picture ledge")
   expect toasts_in(tab) == [refusal]
   expect tab.is_visible("Wren at 6") and tab.is_visible("3 moves left")
@@ -230,9 +250,7 @@ fn Sitting.go_through(edit self, tab: BrowserTab, happening: Happening) {
     }
     :damage(is_heard) => {
       if not @newest.has(1) { return }
-      own = json.encode(@newest.kept[0])
-      damaged = json.encode(@newest).replace(own, own.replace("alcove", "desk"))
-      tab.store(:local, "hallway", damaged, is_heard: is_heard)
+      tab.store(:local, "hallway", with_damage_to(1, @newest), is_heard: is_heard)
       @is_damaged = true
     }
   }

@@ -1,10 +1,9 @@
 import json
 import random
 import test_tabs { BrowserTab, css, open_tab }
+import ../helpers { open_saved, pass_years, shelve }
 import ../rules/hallway as hallway_rules { Hallway, Upbringing }
 import ../rules/samples { game_after }
-import ./hallway { open_saved }
-import ./house { pass_years, shelve }
 
 with test_tabs
 

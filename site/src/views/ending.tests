@@ -1,8 +1,7 @@
 import test_tabs { css, open_tab, role, wait }
+import ../helpers { open_game, pass_years }
 import ../rules/house as house_rules { Room }
 import ../rules/samples { game_after }
-import ./house { pass_years }
-import ./notebook { open_game }
 
 with test_tabs
 

@@ -1,59 +1,13 @@
-import json
-import test_tabs { BrowserTab, css, open_blank_tab, open_tab }
-import ../play { saved_in }
+import test_tabs { BrowserTab, css, open_tab }
+import ../helpers {
+  do_differently, doors, leave_hallway, open_childhood, open_hallway, paint_over, pass_years,
+  saved_in, shelve, start_another,
+}
 import ../rules/samples { copied_at, hallway_of }
-import ./house { pass_years, shelve }
 
 with test_tabs
 
-// Each of these goes into the hallway, and comes out again.
-
-pub fn open_childhood(tab: BrowserTab, number: Int) {
-  tab.click("Hallway")
-  tab.click(css("#door-{number}"))
-  leave(tab)
-}
-
-pub fn start_another(tab: BrowserTab) {
-  tab.click("Hallway")
-  tab.click(css(".doors button", text: "Start another childhood"))
-  leave(tab)
-}
-
-pub fn paint_over(tab: BrowserTab, number: Int) {
-  tab.click("Hallway")
-  tab.click("Paint over No. {number}")
-  tab.click("Paint over it")
-  leave(tab)
-}
-
-pub fn do_differently(tab: BrowserTab, age: Int) {
-  tab.click("Age {age}")
-  tab.click("Do this year differently")
-}
-
-// What's written under each doorframe.
-pub fn doors(tab: BrowserTab) -> List<Text> { read_in_hallway(tab, ".door .plaque") }
-
-pub fn read_in_hallway(tab: BrowserTab, selector: Str) -> List<Text> {
-  tab.click("Hallway")
-  texts = tab.texts(css(selector))
-  leave(tab)
-  texts
-}
-
-fn leave(tab: BrowserTab) {
-  if tab.count(css(".hallway")) > 0 { tab.click("Back to the house") }
-}
-
-pub fn open_saved(key: Str, text: Str) -> BrowserTab {
-  tab = open_blank_tab()
-  tab.store(:local, key, text)
-  tab.visit("/")
-  tab
-}
-
-pub const full_notice = "The hallway is full. Paint over a doorframe first."
+const full_notice = "The hallway is full. Paint over a doorframe first."
 
 test "the hallway is there from the first year, and draws each child as they are" {
   tab = open_tab("/")
@@ -74,12 +28,12 @@ test "the hallway is there from the first year, and draws each child as they are
 }
 
 test "painting over asks first, and about that childhood" {
-  tab = open_saved("hallway", json.encode(hallway_of(["Ada", "Bo"])))
+  tab = open_hallway(hallway_of(["Ada", "Bo"]))
   tab.click("Hallway")
   tab.click("Paint over No. 1")
   expect tab.has_text(css(".confirm"), "Ada's childhood, at 2, will be gone for good.")
   tab.click("Keep it")
-  leave(tab)
+  leave_hallway(tab)
   expect doors(tab) == ["No. 1 Ada at 2", "No. 2 Open Bo at 3"]
   paint_over(tab, 1)
   expect doors(tab) == ["No. 2 Open Bo at 3"]
@@ -95,7 +49,7 @@ fn expect_question(tab: BrowserTab, number: Int, detail: Str) {
 }
 
 test "the question about painting over tells a childhood from its copy" {
-  tab = open_saved("hallway", json.encode(copied_at(7, [])))
+  tab = open_hallway(copied_at(7, []))
   tab.click("Hallway")
   expect_question(tab, 1, "Wren's finished childhood will be gone for good.")
   tab.click("Keep it")
@@ -126,7 +80,7 @@ test "the question gives the number, name and age on the plaque, and a yes remov
     (4, "Ada's childhood, at 1,"),
     (5, "Wren's childhood, at 7,"),
   ])
-  tab = open_saved("hallway", json.encode(hallway))
+  tab = open_hallway(hallway)
   tab.click("Hallway")
   plaque = tab.texts(css("#door-{number} em"))[0]
   expect if plaque.starts_with("at ") { detail.contains(plaque) } else { number == 2 }
@@ -199,7 +153,7 @@ fn tab_to(tab: BrowserTab, selector: Str) {
 
 test "the keyboard opens a childhood, a scene in the scrapbook and a copy, and paints one over" {
   set_time_limit(120s)
-  tab = open_saved("hallway", json.encode(hallway_of(["Ada", "Bo", "Cy", "Di", "Ed"])))
+  tab = open_hallway(hallway_of(["Ada", "Bo", "Cy", "Di", "Ed"]))
   tab.resize(1280, 800)
   tab.press_in("Hallway", "enter")
   tab.press("escape")
@@ -230,7 +184,7 @@ test "the keyboard opens a childhood, a scene in the scrapbook and a copy, and p
 
 test "a full hallway fits a phone, and a childhood that's chosen comes into view" {
   set_time_limit(120s)
-  tab = open_saved("hallway", json.encode(hallway_of(List.filled(12, "Wolfeschlegelste"))))
+  tab = open_hallway(hallway_of(List.filled(12, "Wolfeschlegelste")))
   tab.resize(each(320, 390, 700), 600)
   tab.click("Hallway")
   expect not tab.overflows_horizontally(css(".hallway"))

@@ -1,18 +1,7 @@
 import test_tabs { BrowserTab, css, open_tab }
+import ../helpers { pass_years, shelve }
 
 with test_tabs
-
-pub fn shelve(tab: BrowserTab, thing: Str, shelf: Str) {
-  tab.click(thing)
-  tab.click("Put it on the {shelf}")
-}
-
-pub fn pass_years(tab: BrowserTab, count: Int) {
-  for _ in 0..count {
-    tab.click("Let the year go by")
-    tab.click("Carry on")
-  }
-}
 
 fn moves_left(tab: BrowserTab) -> Text { tab.texts(css("#moves-left"))[0] }
 

@@ -1,12 +1,11 @@
-import json
-import test_tabs { BrowserTab, css, open_blank_tab, open_tab }
+import test_tabs { BrowserTab, css, open_tab }
+import ../helpers { listed_worries, open_game, pass_years, shelve }
 import ../rules/farewell { lingers_in }
 import ../rules/game { Game }
 import ../rules/growth { Age }
 import ../rules/house as house_rules { Move }
 import ../rules/samples { game_arranged }
 import ../rules/worries { Worry }
-import ./house { pass_years, shelve }
 
 with test_tabs
 
@@ -36,25 +35,6 @@ const will_lift = "Will lift this year."
 const too_late = "Too late to lift."
 const another_first = "Another worry has to lift first."
 
-// Each listed worry, with whatever is written under its riddle.
-pub fn listed(tab: BrowserTab) -> List<(Worry, Text)> {
-  tab.texts(css(".worries li")).map(entry => {
-    for worry in Worry.all {
-      line = entry.strip_prefix("{worry.label} {hint_for(worry)}") else continue
-      return (worry, line.trim())
-    }
-
-    panic("an entry doesn't begin with a worry and its riddle")
-  })
-}
-
-pub fn open_game(game: Game) -> BrowserTab {
-  tab = open_blank_tab()
-  tab.store(:local, "childhood", "\{\"game\":{json.encode(game)}}")
-  tab.visit("/")
-  tab
-}
-
 fn grow_to(tab: BrowserTab, age: Int) {
   while not tab.is_visible("Wren at {age}") { pass_years(tab, 1) }
 }
@@ -65,20 +45,20 @@ test "a worry that the child is too young to lose gives its age" {
   grow_to(tab, 5)
   shelve(tab, "Seed packets", "bed")
   grow_to(tab, 8)
-  expect listed(tab) == [(:loss, will_lift), (:money, "Not before 10.")]
+  expect listed_worries(tab) == [(:loss, will_lift), (:money, "Not before 10.")]
   grow_to(tab, 9)
-  expect listed(tab) == [(:money, "Not before 10.")]
+  expect listed_worries(tab) == [(:money, "Not before 10.")]
 
   // Both of its things have been picked up by now.
   for age in 10..=11 {
     grow_to(tab, age)
-    expect listed(tab) == [(:money, "Not before 13.")]
+    expect listed_worries(tab) == [(:money, "Not before 13.")]
   }
 
   grow_to(tab, 12)
-  expect listed(tab) == [(:money, "Not before 13."), (:regret, "Not before 13.")]
+  expect listed_worries(tab) == [(:money, "Not before 13."), (:regret, "Not before 13.")]
   grow_to(tab, 13)
-  expect listed(tab).has((:money, ""))
+  expect listed_worries(tab).has((:money, ""))
 }
 
 test "a worry whose things the teenager has used up is too late to lift" {
@@ -87,20 +67,20 @@ test "a worry whose things the teenager has used up is too late to lift" {
   grow_to(tab, 7)
   shelve(tab, "Old letters", "bed")
   grow_to(tab, 17)
-  expect listed(tab) == [(:other_child, too_late), (:money, "")]
+  expect listed_worries(tab) == [(:other_child, too_late), (:money, "")]
   grow_to(tab, 18)
-  expect listed(tab) == [(:other_child, too_late), (:money, will_lift)]
+  expect listed_worries(tab) == [(:other_child, too_late), (:money, will_lift)]
 }
 
 test "a worry whose things are used up, or feared because of it, waits for the next stage" {
   set_time_limit(120s)
   tab = open_tab("/")
   grow_to(tab, 7)
-  expect listed(tab) == [(:wolf, "Not before 8.")]
+  expect listed_worries(tab) == [(:wolf, "Not before 8.")]
   grow_to(tab, 8)
-  expect listed(tab) == [(:wolf, ""), (:loss, will_lift)]
+  expect listed_worries(tab) == [(:wolf, ""), (:loss, will_lift)]
   grow_to(tab, 12)
-  expect listed(tab) == [(:money, "Not before 13.")]
+  expect listed_worries(tab) == [(:money, "Not before 13.")]
 }
 
 test "waiting for the next stage is told ahead of waiting for another worry" {
@@ -109,9 +89,9 @@ test "waiting for the next stage is told ahead of waiting for another worry" {
   grow_to(tab, 2)
   shelve(tab, "Telescope", "bed")
   grow_to(tab, 7)
-  expect listed(tab) == [(:wolf, ""), (:sky, "Not before 8.")]
+  expect listed_worries(tab) == [(:wolf, ""), (:sky, "Not before 8.")]
   grow_to(tab, 8)
-  expect listed(tab).has((:sky, will_lift))
+  expect listed_worries(tab).has((:sky, will_lift))
 }
 
 test "a question waits while either of its things is feared" {
@@ -120,11 +100,11 @@ test "a question waits while either of its things is feared" {
   grow_to(tab, 2)
   shelve(tab, "Fairy tales", "bed")
   grow_to(tab, 10)
-  expect listed(tab) == [(:loss, ""), (:babies, ""), (:money, another_first)]
+  expect listed_worries(tab) == [(:loss, ""), (:babies, ""), (:money, another_first)]
   grow_to(tab, 12)
-  expect listed(tab) == [(:babies, will_lift), (:money, will_lift)]
+  expect listed_worries(tab) == [(:babies, will_lift), (:money, will_lift)]
   grow_to(tab, 13)
-  expect listed(tab).is_empty()
+  expect listed_worries(tab).is_empty()
 }
 
 test "a fear waits while both of its things are feared, and a thing lifts only one worry" {
@@ -133,32 +113,32 @@ test "a fear waits while both of its things are feared, and a thing lifts only o
   grow_to(tab, 4)
   shelve(tab, "Matches", "bed")
   grow_to(tab, 10)
-  expect listed(tab) == [(:wolf, another_first), (:fire, will_lift), (:money, "")]
+  expect listed_worries(tab) == [(:wolf, another_first), (:fire, will_lift), (:money, "")]
   expect tab.texts(css("#eyeing"))[0].lower_ascii().contains("recipe tin")
   grow_to(tab, 11)
-  expect listed(tab) == [(:wolf, ""), (:money, will_lift)]
+  expect listed_worries(tab) == [(:wolf, ""), (:money, will_lift)]
 }
 
 test "the promise that a worry will lift follows every move" {
   set_time_limit(120s)
   tab = open_tab("/")
   grow_to(tab, 6)
-  expect listed(tab) == [(:sea, will_lift)]
+  expect listed_worries(tab) == [(:sea, will_lift)]
   shelve(tab, "Atlas", "picture ledge")
-  expect listed(tab) == [(:sea, "")]
+  expect listed_worries(tab) == [(:sea, "")]
   tab.click("Put everything back")
-  expect listed(tab) == [(:sea, will_lift)]
+  expect listed_worries(tab) == [(:sea, will_lift)]
   grow_to(tab, 7)
-  expect listed(tab) == [(:wolf, "Not before 8.")]
+  expect listed_worries(tab) == [(:wolf, "Not before 8.")]
 }
 
 test "a worry that nothing is done about has only its riddle, and stays" {
   set_time_limit(120s)
   tab = open_tab("/")
   grow_to(tab, 17)
-  expect listed(tab) == [(:other_child, ""), (:money, "")]
+  expect listed_worries(tab) == [(:other_child, ""), (:money, "")]
   grow_to(tab, 18)
-  expect listed(tab) == [(:other_child, ""), (:money, "")]
+  expect listed_worries(tab) == [(:other_child, ""), (:money, "")]
 }
 
 test "the notebook says only that a worry can lift" {
@@ -175,7 +155,7 @@ test "the last year's promise follows another tab's move, and is kept in the chi
   for _ in 0..17 { game.pass_a_year() }
   (tab, other) = (open_game(game), open_tab("/"))
   shelve(other, "Old letters", "bed")
-  expect listed(tab) == [(:other_child, will_lift), (:money, "")]
+  expect listed_worries(tab) == [(:other_child, will_lift), (:money, "")]
   pass_years(tab, 1)
   expect tab.texts(css("#postscript")) == ["P.S. I'll send money when I can."]
 }
@@ -190,7 +170,7 @@ test "a worry goes just when the notebook promised it" (years: [[Move; 3]; 18], 
   set_time_limit(120s)
   tab = open_game(game_arranged(years[..age].map(moves => moves.map(move => move))))
   expect tab.is_visible("Wren at {age}")
-  before = listed(tab)
+  before = listed_worries(tab)
   if before.is_empty() { return }
   pass_years(tab, 1)
   for (worry, line) in before { expect is_shown(tab, worry) == (line != will_lift) }

@@ -1,10 +1,9 @@
 import test_tabs { css, open_tab }
+import ../helpers { open_game, pass_years, shelve }
 import ../rules/childhood { raised_in }
 import ../rules/prose { plain_text }
 import ../rules/samples { game_after, game_lived, moves_from }
 import ../rules/things { Thing }
-import ./house { pass_years, shelve }
-import ./notebook { open_game }
 
 with test_tabs
 

@@ -1,17 +1,13 @@
-import json
 import test_tabs { BrowserTab, css, open_tab }
 import ../art/child { Look }
+import ../helpers {
+  do_differently, doors, expect_counts, open_hallway, paint_over, pass_years, place_of,
+  read_in_hallway, shelve,
+}
 import ../rules/hallway as hallway_rules { Hallway }
 import ../rules/samples { game_lived, moves_from }
-import ./hallway { do_differently, doors, open_saved, paint_over, read_in_hallway }
-import ./house { pass_years, shelve }
 
 with test_tabs
-
-pub fn expect_counts(tab: BrowserTab, combinations: Int, callings: Int) {
-  expect read_in_hallway(tab, ".scrapbook h4")
-    == ["Combinations: {combinations} of 38", "Callings: {callings} of 15"]
-}
 
 fn choose(tab: BrowserTab, entry: Str) {
   tab.click("Hallway")
@@ -48,13 +44,13 @@ test "one sitting: a childhood, its seventh year done differently, and the first
   do_differently(tab, 7)
   expect tab.is_visible("Wren at 7") and tab.is_visible("2 moves left")
   expect tab.count(css(".mark")) == 6
-  expect (tab.attribute("Old letters", "data-tip") else "").starts_with("Old letters, on the bed.")
+  expect place_of(tab, "Old letters") == "on the bed"
   unfound = tab.texts(css(".unfound .sr-only"))
   expect unfound.has("Old letters: not found") and unfound.has("Photograph: not found")
   expect tab.texts(css(".worries strong")) == ["The wolf on the stairs"]
   expect doors(tab)[1] == "No. 2 Open Wren at 7 Hasn't parted from No. 1"
   tab.click("Put everything back")
-  expect (tab.attribute("Old letters", "data-tip") else "").contains("on the top of the bookcase.")
+  expect place_of(tab, "Old letters") == "on the top of the bookcase"
   expect tab.is_visible("3 moves left")
   expect tab.count(css(`#room-kitchen .sparkles[transform="translate(196 -118)"]`)) == 1
   expect tab.has_text(css("#eyeing"), "eed packets")
@@ -127,7 +123,7 @@ fn twelve_grown() -> Hallway {
 
 test "every entry in the largest scrapbook opens a scene or a note that has it" {
   set_time_limit(240s)
-  tab = open_saved("hallway", json.encode(twelve_grown()))
+  tab = open_hallway(twelve_grown())
   headings = read_in_hallway(tab, ".combinations strong")
   callings = read_in_hallway(tab, ".callings button")
   expect_counts(tab, headings.size, callings.size)

@@ -1,10 +1,11 @@
 import json
 import test_tabs { BrowserTab, css, open_blank_tab, open_tab }
-import ../play { saved_in }
+import ../helpers {
+  do_differently, doors, open_childhood, open_hallway, open_longest_line, paint_over, pass_years,
+  place_of, saved_in, shelve,
+}
 import ../rules/hallway as hallway_rules { Hallway }
 import ../rules/samples { copied_at }
-import ./hallway { do_differently, doors, open_childhood, open_saved, paint_over }
-import ./house as house_view { pass_years, shelve }
 
 with test_tabs
 
@@ -63,7 +64,7 @@ fn number_one() -> Hallway {
   hallway
 }
 
-fn open_number_one() -> BrowserTab { open_saved("hallway", json.encode(number_one())) }
+fn open_number_one() -> BrowserTab { open_hallway(number_one()) }
 
 const same = "Same as last time"
 
@@ -72,14 +73,6 @@ fn last_time(tab: BrowserTab) -> Text? {
   lines = tab.texts(css("#last-time"))
   expect tab.count(same) == lines.size
   lines.first()
-}
-
-// Where each of these is, as its tooltip says.
-fn places(tab: BrowserTab, names: [Str]) -> List<Text> {
-  names.map(name => {
-    tip = tab.attribute(name, "data-tip") else panic("it has a tooltip")
-    Text((tip.cut('.').0).strip_prefix("{name}, ") else panic("that begins with its name"))
-  })
 }
 
 fn eyeing(tab: BrowserTab) -> Text { tab.texts(css("#eyeing"))[0] }
@@ -93,7 +86,7 @@ test "a copy makes its own original's moves, in each year that has gone by there
   expect tab.is_visible("2 moves left") and tab.is_disabled(same)
   tab.click("Put everything back")
   tab.click(same)
-  expect places(tab, ["Old letters"]) == ["on the bed"] and tab.is_visible("2 moves left")
+  expect place_of(tab, "Old letters") == "on the bed" and tab.is_visible("2 moves left")
   expect tab.is_visible("Wren at 7") and eyeing(tab) == "Old letters, photograph"
 
   // My own change lives on.
@@ -107,7 +100,7 @@ test "a copy makes its own original's moves, in each year that has gone by there
     expect last_time(tab) == "Last time: fiddle to the apple crate, stool to the study."
     expect tab.is_visible("1 move left") and eyeing(tab) == "Fiddle, paintbox"
     expect tab.count(css(`#room-kitchen .sparkles[transform="translate(34 -28)"]`)) == 1
-    expect places(tab, ["Fiddle", "Stool", "Telescope", "Old letters"])
+    expect ["Fiddle", "Stool", "Telescope", "Old letters"].map(name => place_of(tab, name))
       == ["on the apple crate", "in the study", "on the armchair", "on the top of the bookcase"]
   }
 
@@ -116,7 +109,7 @@ test "a copy makes its own original's moves, in each year that has gone by there
   shelve(tab, "Atlas", "shelf over the bed")
   tab.click(same)
   expect tab.is_visible("0 moves left")
-  expect places(tab, ["Fiddle", "Stool", "Atlas"])
+  expect ["Fiddle", "Stool", "Atlas"].map(name => place_of(tab, name))
     == ["on the apple crate", "in the study", "on the shelf over the bed"]
 
   pass_years(tab, 1)
@@ -126,7 +119,7 @@ test "a copy makes its own original's moves, in each year that has gone by there
     == "Last time: radio to the mantelpiece, clock to the cabinet, stepladder to the kitchen."
   tab.click(same)
   expect tab.is_visible("0 moves left") and eyeing(tab) == "Matches, toolbox"
-  expect places(tab, ["Radio", "Clock", "Stepladder"])
+  expect ["Radio", "Clock", "Stepladder"].map(name => place_of(tab, name))
     == ["on the mantelpiece", "on the cabinet", "in the kitchen"]
 
   // The year at 11 hasn't gone by in the original, until it's let go by.
@@ -152,7 +145,8 @@ test "a listed thing that's already in place costs no move" {
   pass_years(tab, 1)
   expect last_time(tab) == "Last time: fiddle to the apple crate, stool to the study."
   tab.click(same)
-  expect places(tab, ["Fiddle", "Stool"]) == ["on the apple crate", "in the study"]
+  expect ["Fiddle", "Stool"].map(name => place_of(tab, name))
+    == ["on the apple crate", "in the study"]
   expect tab.is_visible("2 moves left") and tab.is_disabled(same)
 }
 
@@ -186,7 +180,8 @@ test "with something of mine in the way, the button moves nothing until there's 
   expect saved_in(tab) == before
   shelve(tab, "Seed packets", "armchair")
   tab.click(same)
-  expect places(tab, ["Fiddle", "Stool"]) == ["on the apple crate", "in the study"]
+  expect ["Fiddle", "Stool"].map(name => place_of(tab, name))
+    == ["on the apple crate", "in the study"]
 }
 
 test "the button never makes a fourth move, or only some of last time's" {
@@ -208,7 +203,7 @@ test "a copy that was saved earlier has the button, which puts down what's held"
   var hallway = number_one()
   expect hallway.do_differently(7)
   hallway.change_open(open => open.game.pass_a_year())
-  tab = open_saved("hallway", json.encode(hallway))
+  tab = open_hallway(hallway)
   tab.click("Clock")
   expect tab.count(css(".vacancy")) == 6
   tab.click(same)
@@ -224,15 +219,6 @@ test "the line follows what another tab does with the original" {
   expect other.is_disabled(same) and other.is_visible("1 move left")
   paint_over(other, 1)
   expect last_time(one) is none
-}
-
-// No line is longer than this one.
-pub fn open_longest_line() -> BrowserTab {
-  hallway = copied_at(2, [
-    (1, :shelve(:shell, :bed)), (1, :shelve(:letters, :crate)), (2, :shelve(:seeds, :bookcase_top)),
-    (2, :shelve(:letters, :over_desk)), (2, :shelve(:tales, :bedroom_sill)),
-  ])
-  open_saved("hallway", json.encode(hallway))
 }
 
 test "the keyboard presses the button, and keeps its place in the controls" {
@@ -295,7 +281,7 @@ test "in the fullest hallway, the button changes only the last copy's last year"
     expect hallway.do_differently(18)
   }
 
-  tab = open_saved("hallway", json.encode(hallway))
+  tab = open_hallway(hallway)
   tab.click("Put everything back")
   expect last_time(tab)
     == "Last time: fiddle to the mantelpiece, clock to the wardrobe, stepladder to the bedroom."
