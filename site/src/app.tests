@@ -1,195 +1,16 @@
-import json
-import test_tabs { BoundingBox, BrowserTab, css, open_blank_tab, open_tab, wait }
+import test_tabs { BoundingBox, BrowserTab, css, open_tab, wait }
 import ./captions { capitalized, forecast_line }
 import ./helpers {
-  do_differently, listed_worries, open_childhood, open_game, open_hallway, open_longest_line,
-  paint_over, pass_years, saved_in, shelve, start_another,
+  listed_worries, open_game, open_hallway, open_longest_line, paint_over, pass_years, saved_in,
+  shelve,
 }
-import ./rules/game { Game }
-import ./rules/house as plan { Home, Move, Shelf }
+import ./rules/house as plan { Home, Shelf }
 import ./rules/model { Event, Model }
-import ./rules/samples { copied_at, game_after, game_arranged, moves_from, save_of }
+import ./rules/samples { copied_at, game_after, game_arranged, moves_from }
 import ./rules/things { Thing }
 import ./rules/vocabulary { named_in }
 
 with test_tabs
-
-test "two tabs raise one child, and share the year's moves" {
-  (one, other) = (open_tab("/"), open_tab("/"))
-  other.click("Clock")
-  shelve(one, "Fiddle", "bed")
-  expect other.count(css(".vacancy")) == 0
-  shelve(other, "Clock", "armchair")
-  expect one.is_visible("1 move left")
-}
-
-test "an open scene closes when another tab starts again" {
-  (one, other) = (open_tab("/"), open_tab("/"))
-  one.click("Let the year go by")
-  other.click("Start another childhood")
-  expect one.count(css(".scene")) == 0 and one.is_visible("Wren at 1")
-}
-
-test "agreeing to paint over one childhood doesn't erase the one that has replaced it" {
-  (one, other) = (open_tab("/"), open_tab("/"))
-  one.type("Your child's name", "Ada")
-  pass_years(one, 1)
-  one.click("Hallway")
-  one.click("Paint over No. 1")
-  paint_over(other, 1)
-  other.type("Your child's name", "Bo")
-  pass_years(other, 2)
-  expect one.has_text(css(".confirm"), "Ada's childhood, at 2, will be gone for good.")
-  one.click("Paint over it")
-  one.click("Back to the house")
-  expect one.is_visible("Bo at 3") and other.is_visible("Bo at 3")
-}
-
-type Deed =
-  | name
-  | look
-  | move
-  | put_back
-  | pass_a_year
-  | paint_over
-  | start_another
-  | choose
-  | redo
-  | repeat
-
-fn carry_out(tab: BrowserTab, deed: Deed) {
-  match deed {
-    :name => tab.paste("Your child's name", "Ada")
-    :look => tab.click("Dark curls")
-    :move => shelve(tab, "Clock", "armchair")
-    :put_back => tab.click("Put everything back")
-    :pass_a_year => tab.click("Let the year go by")
-    :paint_over => paint_over(tab, 1)
-    :start_another => start_another(tab)
-    :choose => open_childhood(tab, 1)
-    :redo => do_differently(tab, 1)
-    :repeat => tab.click("Same as last time")
-  }
-}
-
-fn hallway_save_of(years: [List<Move>]) -> Text {
-  json.encode(Hallway()).replace(json.encode(Game()), save_of(years))
-}
-
-// A tab that the browser has frozen doesn't hear what the others save.
-test "a tab changes the save only if it's showing it, and otherwise catches up" {
-  set_time_limit(300s)
-  deed = each(Deed.all)
-  tab = open_tab("/")
-  if deed is :paint_over | :redo { pass_years(tab, 1) }
-  if deed == :choose { start_another(tab) }
-  if deed == :repeat {
-    shelve(tab, "Clock", "armchair")
-    pass_years(tab, 1)
-    do_differently(tab, 1)
-    tab.click("Put everything back")
-  }
-
-  shelve(tab, "Fiddle", "bed")
-  shown = tab.stored(:local, "hallway") else panic("a move is saved")
-  (saved, heading) = each([
-    (shown, ""),
-    (shown.replace(`"name":""`, `"name":"Bo"`), "Bo at"),
-    (hallway_save_of([[:carry(:stool, :study)], [], [], []]), "Wren at 5"),
-  ])
-
-  tab.store(:local, "hallway", saved, is_heard: false)
-  carry_out(tab, deed)
-  is_behind = saved != shown
-  expect (tab.stored(:local, "hallway") == saved) == is_behind
-  expect tab.count(css(".toast"), showing: "another tab") == Int(is_behind)
-  if is_behind {
-    expect tab.has_text(css(".year h2"), heading) and tab.count(css(".scene")) == 0
-  }
-}
-
-const lost_notice = "The saved childhood couldn't be read, so this is a new one."
-
-test "a damaged save gives a new game, and says so" {
-  tab = open_blank_tab()
-  tab.store(:local, each("childhood", "hallway"), `{"game":{"years":7}}`)
-  tab.visit("/")
-  expect tab.is_visible(lost_notice)
-  pass_years(tab, 1)
-  expect tab.is_visible("Wren at 2")
-}
-
-test "a tab that's open when the save is damaged keeps its game, and reports no loss" {
-  tab = open_tab("/")
-  pass_years(tab, 2)
-  tab.store(:local, "hallway", `{"game":{"years":7}}`)
-  expect tab.is_visible("Wren at 3") and not tab.is_visible(lost_notice)
-}
-
-// A save as the page wrote it. Ada had the letters on her bed at 1, and the stool has moved since.
-const real_save = """
-  \{"game":\{"years":[\{"shelves":["wardrobe","kitchen_sill","bed","alcove","dresser",
-  "low_bookshelf","high_bookshelf","bedroom_sill","cabinet","desk","mantel","kitchen_table",
-  "toy_chest","dresser_top"],"rooms":["kitchen","parlor"]}],"home":\{"shelves":["wardrobe",
-  "kitchen_sill","bed","alcove","dresser","low_bookshelf","high_bookshelf","bedroom_sill","cabinet",
-  "desk","mantel","kitchen_table","toy_chest","dresser_top"],"rooms":["study","parlor"]}},
-  "name":"Ada","look":"curls"}
-  """
-
-test "a real save loads, and however it's damaged, the player is told and its text is kept" {
-  saved = each([
-    real_save, "", "null", real_save[..200], real_save.replace("alcove", "bed"),
-    real_save.replace("alcove", "attic"), real_save.replace(`"desk",`, ""),
-    real_save.replace("curls", "plaits"),
-  ])
-  is_whole = saved == real_save
-  tab = open_blank_tab()
-  tab.store(:local, "childhood", saved)
-  tab.visit("/")
-  expect tab.is_visible(lost_notice) == not is_whole
-  expect tab.is_visible(if is_whole { "Ada at 2" } else { "Wren at 1" })
-  expect tab.count(css("#room-study [data-furniture=stool]")) == Int(is_whole)
-  pass_years(tab, 1)
-  expect tab.attribute("Age 1", "data-tip")
-    == if is_whole { "75 cm: old letters" } else { "75 cm: toolbox" }
-  expect (tab.stored(:local, "childhood.unread") == saved) == not is_whole
-}
-
-test "a tab that still has the old page open can't save over the hallway" {
-  tab = open_tab("/")
-  pass_years(tab, 2)
-  tab.store(:local, "childhood", real_save)
-  tab.reload()
-  expect tab.is_visible("Wren at 3")
-}
-
-test "the first step is refused if the old page has saved something since" {
-  tab = open_tab("/")
-  tab.store(:local, "childhood", real_save, is_heard: false)
-  tab.click("Let the year go by")
-  expect tab.is_visible("Ada at 2") and tab.count(css(".toast"), showing: "another tab") == 1
-}
-
-test "a save that moved four things in a year gives a new game, and is set aside" {
-  var moves: List<Move> = [:shelve(:fiddle, :bed), :shelve(:seeds, :crate), :carry(:stool, :study)]
-  is_fair = each(true, false)
-  if not is_fair { moves.push(:shelve(:letters, :armchair)) }
-  saved = "\{\"game\":{save_of([[], moves, []])}}"
-  tab = open_blank_tab()
-  tab.store(:local, "childhood", saved)
-  tab.visit("/")
-  pass_years(tab, 1)
-  expect tab.is_visible(if is_fair { "Wren at 5" } else { "Wren at 2" })
-  expect (tab.stored(:local, "childhood.unread") == saved) == not is_fair
-}
-
-test "the game goes on when it can't be saved" {
-  tab = open_tab("/")
-  tab.set_storage_full(true)
-  shelve(tab, "Fiddle", "bed")
-  pass_years(tab, 2)
-  expect tab.is_visible("Wren at 3") and tab.attribute("Age 1", "data-tip") == "75 cm: fiddle"
-}
 
 test "the page and its scenes fit a phone" {
   tab = open_tab("/")

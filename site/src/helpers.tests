@@ -76,6 +76,8 @@ pub fn leave_hallway(tab: BrowserTab) {
 
 // Reading the page.
 
+pub const lost_notice = "The saved childhood couldn't be read, so this is a new one."
+
 pub fn saved_in(tab: BrowserTab) -> Hallway {
   json.decode<Hallway>(tab.stored(:local, "hallway") else "")
 }

@@ -111,3 +111,9 @@ pub fn copied_at(age: Int, moves: [(Int, Move)]) -> Hallway {
 }
 
 pub fn numbers_in(hallway: Hallway) -> List<Int> { hallway.kept.map(one => Int(one.number)) }
+
+// The hallway's text, in which two of this childhood's things share a shelf.
+pub fn with_damage_to(number: Int, whole: Hallway) -> Text {
+  own = json.encode(whole.kept.first_where(one => one.number == number) else panic("it's kept"))
+  json.encode(whole).replace(own, own.replace("alcove", "desk"))
+}

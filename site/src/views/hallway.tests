@@ -200,12 +200,3 @@ test "what was held in one childhood is put down before another opens" {
   tab.click("Start another childhood")
   expect tab.count(css(".vacancy")) == 0
 }
-
-test "two tabs share the hallway, and which childhood is open" {
-  (one, other) = (open_tab("/"), open_tab("/"))
-  shelve(one, "Fiddle", "bed")
-  start_another(other)
-  expect one.is_visible("No. 2") and one.is_visible("3 moves left")
-  open_childhood(one, 1)
-  expect other.is_visible("No. 1") and other.is_visible("2 moves left")
-}

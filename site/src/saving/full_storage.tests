@@ -1,144 +1,22 @@
+// Saves that fail, because the storage is full.
 import json
 import random
 import test_tabs { BrowserTab, css, open_tab, wait }
-import ./helpers {
-  doors, expect_counts, open_game, open_hallway, open_saved, pass_years, place_of, saved_in, shelve,
-  toasts_in,
+import ../helpers {
+  doors, open_hallway, paint_over, pass_years, place_of, saved_in, shelve, toasts_in,
 }
-import ./rules/game { Game }
-import ./rules/samples { game_after, game_arranged, game_lived, hallway_of, moves_from }
+import ../play { name_of }
+import ../rules/hallway { Hallway }
+import ../rules/samples { game_after, with_damage_to }
 
 with test_tabs
 
-// Ada is at 9. She had the letters on her bed at 7, and the fiddle has just gone to the crate.
-fn save_from_before_the_hallway() -> Text {
-  first = `
-    {"shelves":["wardrobe","kitchen_sill","bookcase_top","alcove","dresser","low_bookshelf",
-    "high_bookshelf","bedroom_sill","cabinet","desk","mantel","kitchen_table","toy_chest",
-    "dresser_top"],"rooms":["kitchen","parlor"]}
-    `
-  seventh = first.replace("bookcase_top", "bed")
-  gone_by = (List.filled(6, Text(first)) + [seventh, seventh]).join(",")
-  ninth = seventh.replace("wardrobe", "crate")
-  "\{\"game\":\{\"years\":[{gone_by}],\"home\":{ninth}},\"name\":\"Ada\",\"look\":\"curls\"}"
-}
-
-fn expect_ada_as_she_was(tab: BrowserTab) {
-  expect tab.is_visible("Ada at 9") and tab.is_visible("2 moves left")
-  expect tab.count(css(`.doorframe g[fill="#2f2320"]`)) == 1
-  expect place_of(tab, "Fiddle") == "on the apple crate"
-  expect place_of(tab, "Old letters") == "on the bed"
-}
-
-test "a save from before the hallway opens as No. 1, and keeps its half-arranged year" {
-  tab = open_saved("childhood", save_from_before_the_hallway())
-  expect_ada_as_she_was(tab)
-  expect doors(tab) == ["No. 1 Open Ada at 9"]
-  expect_counts(tab, 7, 0)
-  tab.click("Start another childhood")
-  expect tab.is_visible("Wren at 1")
-  tab.reload()
-  helpers.open_childhood(tab, 1)
-  expect_ada_as_she_was(tab)
-}
-
-// A save from before the hallway needn't have a name or a look.
-fn open_old_game(game: Game) -> BrowserTab {
-  open_saved("childhood", "\{\"game\":{json.encode(game)}}")
-}
-
-test "any game from before the hallway shows just as it would in one" {
-  set_time_limit(120s)
-  moves = moves_from(each(0..3))
-  game = each([
-    game_arranged(moves[..1]),
-    game_arranged(moves[..7]),
-    game_arranged(moves),
-    game_lived(moves),
-  ])
-  tab = open_old_game(game)
-  shown = tab.screen()
-  tab.store(:local, "childhood", none)
-  expect tab.is_visible("Wren at 1") and tab.is_visible("3 moves left")
-  expect open_game(game).screen() == shown
-}
-
-test "two tabs that opened a save from before the hallway both follow its first step" {
-  (tab, other) = (open_old_game(game_arranged([[], [], []])), open_tab("/"))
-  shelve(other, "Old letters", "bed")
-  expect place_of(tab, "Old letters") == "on the bed"
-  pass_years(tab, 1)
-  expect tab.is_visible("Wren at 4") and other.is_visible("Wren at 4") and toasts_in(tab) == []
-}
-
-const one_lost = "A saved childhood couldn't be read, so it has been painted over."
-
-fn three_with_the_second_open() -> Hallway {
-  var three = hallway_of(["Ada", "Bo", "Cy"])
-  three.choose(2)
-  three
-}
-
-// The hallway's text, in which two of this childhood's things share a shelf.
-fn with_damage_to(number: Int, whole: Hallway) -> Text {
-  own = json.encode(whole.kept.first_where(one => one.number == number) else panic("it's kept"))
-  json.encode(whole).replace(own, own.replace("alcove", "desk"))
-}
-
-test "a childhood that can't be read is painted over and set aside, and the others stay" {
-  three = three_with_the_second_open()
-  tab = open_hallway(three)
-  damaged = with_damage_to(2, three)
-  tab.store(:local, "hallway", damaged)
-  tab.reload()
-  expect tab.is_visible(one_lost)
-  expect doors(tab) == ["No. 1 Ada at 2", "No. 3 Open Cy at 4"]
-  tab.click("Start another childhood")
-  expect doors(tab) == ["No. 1 Ada at 2", "No. 3 Cy at 4", "No. 4 Open Wren at 1"]
-  expect saved_in(tab).kept[..2] == [three.kept[0], three.kept[2]]
-  expect tab.stored(:local, "hallway.unread") == damaged
-  tab.reload()
-  expect tab.count(css(".toast")) == 0 and tab.is_visible("No. 4")
-}
-
-test "a tab that had read a childhood before it was damaged saves it again" {
-  three = three_with_the_second_open()
-  tab = open_hallway(three)
-  tab.store(:local, "hallway", with_damage_to(2, three), is_heard: each(true, false))
-  helpers.start_another(tab)
-  expect tab.count(css(".toast")) == 0 and saved_in(tab).kept[..3] == three.kept
-}
-
-test "a tab doesn't save over what another has added to a hallway that's since been damaged" {
-  three = three_with_the_second_open()
-  tab = open_saved(
-    "hallway",
-    if each(true, false) { json.encode(three) } else { with_damage_to(2, three) },
-  )
-  var later = copy three
-  later.choose(1)
-  later.change_open(open => open.game.pass_a_year())
-  damaged = with_damage_to(2, later)
-  tab.store(:local, "hallway", damaged, is_heard: each(true, false))
-  tab.click("Let the year go by")
-  expect tab.count(css(".toast"), showing: "another tab") == 1
-  expect doors(tab) == ["No. 1 Open Ada at 3", "No. 3 Cy at 4"]
-  expect tab.stored(:local, "hallway.unread") == damaged
-}
-
-test "a damaged hallway doesn't bring back the save from before it" {
-  tab = open_saved("childhood", save_from_before_the_hallway())
-  tab.store(:local, "hallway", "?")
-  tab.reload()
-  expect doors(tab) == ["No. 2 Open Wren at 1"]
-}
-
-test "what's left of a damaged hallway can be played when it can't be saved" {
-  damaged = with_damage_to(2, three_with_the_second_open())
-  tab = open_saved("hallway", damaged)
+test "the game goes on when it can't be saved" {
+  tab = open_tab("/")
   tab.set_storage_full(true)
+  shelve(tab, "Fiddle", "bed")
   pass_years(tab, 2)
-  expect tab.is_visible("Cy at 6") and tab.stored(:local, "hallway") == damaged
+  expect tab.is_visible("Wren at 3") and tab.attribute("Age 1", "data-tip") == "75 cm: fiddle"
 }
 
 const unsaved_notice = "Your changes couldn't be saved on this device."
@@ -174,7 +52,7 @@ test "after a failed save, a tab follows another that painted over to make room,
 
   // Unlike a real one, the simulated storage wouldn't take even a shorter save.
   tab.set_storage_full(false)
-  helpers.paint_over(other, 1)
+  paint_over(other, 1)
   other.close()
   tab.click("Let the year go by")
   expect toasts_in(tab) == [refusal]
@@ -216,7 +94,7 @@ test "after a failed save, a fourth move is told of another tab's change like an
   }
 
   tab.set_storage_full(false)
-  helpers.paint_over(open_tab("/"), 1)
+  paint_over(open_tab("/"), 1)
   shelve(tab, "Seashell", "picture ledge")
   expect toasts_in(tab) == [refusal]
   expect tab.is_visible("Wren at 6") and tab.is_visible("3 moves left")
