@@ -85,3 +85,11 @@ test "a second click, Escape or the end of the year puts a thing down" {
 
   expect tab.count(css(".vacancy")) == 0
 }
+
+test "no two buttons in the house overlap, whatever is held" {
+  tab = open_tab("/")
+  tab.click(each("Fiddle", "Stool", "Stepladder"))
+  spots = tab.bounding_boxes(css(".spot"))
+  expect spots.size > 16
+  for i, spot in spots { expect not spots[..i].any(other => other.overlaps(spot)) }
+}

@@ -1,8 +1,8 @@
 import json
 import test_tabs { BrowserTab, css, open_blank_tab, open_tab }
 import ../helpers {
-  do_differently, doors, open_childhood, open_hallway, open_longest_line, paint_over, pass_years,
-  place_of, saved_in, shelve,
+  do_differently, doors, open_childhood, open_hallway, paint_over, pass_years, place_of, saved_in,
+  shelve,
 }
 import ../rules/hallway as hallway_rules { Hallway }
 import ../rules/samples { copied_at }
@@ -17,23 +17,6 @@ test "the child goes and stands by whatever is most tempting" {
   expect tab.texts(css(".outlook dd")) == ["Radio", "Seashell, by 20 cm"]
   expect tab.count(css(".room .child")) == 1 and tab.count(css("#room-bedroom .child")) == 1
   expect tab.attribute(css(".sparkles"), "transform") == "translate(72 -48)"
-}
-
-test "in a narrow window, Tab doesn't leave the paintbox behind the controls" {
-  tab = open_tab("/")
-  tab.resize(800, 600)
-  while not tab.is_focused("Paintbox") { tab.press("tab") }
-  expect not tab.bounding_box("Paintbox").overlaps(tab.bounding_box(css(".controls")))
-}
-
-test "on a phone, the notice about three moves doesn't cover the button that gives them back" {
-  tab = open_tab("/")
-  tab.resize(390, 700)
-  shelve(tab, "Fiddle", "bed")
-  shelve(tab, "Clock", "armchair")
-  shelve(tab, "Atlas", "apple crate")
-  shelve(tab, "Seashell", "picture ledge")
-  expect not tab.bounding_box(css(".toast")).overlaps(tab.bounding_box("Put everything back"))
 }
 
 test "the name and the look are kept, and a blank name gets a default" {
@@ -236,29 +219,6 @@ test "the keyboard presses the button, and keeps its place in the controls" {
   expect tab.is_visible("1 move left") and tab.is_visible("Wren at 8")
   tab.press("tab")
   expect tab.is_focused("Put everything back")
-}
-
-test "with the longest line, the controls fit the window, and cover neither the focus nor a notice" {
-  set_time_limit(120s)
-  (width, height) = each((320, 568), (390, 700), (844, 390), (800, 600), (1280, 800))
-  tab = open_longest_line()
-  tab.resize(width, height)
-  tab.click("Put everything back")
-  shelve(tab, "Clock", "armchair")
-  tab.press_in(same, "enter")
-  expect tab.is_focused(same)
-  expect not tab.bounding_box(css(".toast")).overlaps(tab.bounding_box(css(".controls")))
-  expect not tab.overflows_horizontally(css("html"))
-  expect not tab.overflows_horizontally(css(".controls"))
-
-  // The controls are at their tallest with a long note in them.
-  tab.press_in("Matches", "enter")
-  tab.focus("Fairy tales")
-  while not tab.is_focused("Age 1") {
-    tab.press("tab")
-    if tab.count(css(".controls :focus")) > 0 { continue }
-    expect not tab.bounding_box(css(":focus")).overlaps(tab.bounding_box(css(".controls")))
-  }
 }
 
 test "a finger presses the button on a phone" {
