@@ -1,7 +1,9 @@
-// A second hallway, written from README.md. It keeps each year as the model child lived it, and
-// must never call the code that it checks.
+// A second hallway, written from README.md, which checks the real one's copies, partings, scrapbook
+// and "Same as last time". It keeps each year as the model child lived it, and must never call the
+// code that it checks.
 import json
 import random
+import ./combinations { Combination }
 import ./farewell { calling_of_points }
 import ./hallway { Hallway }
 import ./house { Furniture, Home, Move }
@@ -9,6 +11,7 @@ import ./last_time { do_as_last_time, moves_last_time }
 import ./lives { lives_in, original_of, parting_age }
 import ./model { Model }
 import ./samples { moves_from }
+import ./scrapbook { callings_seen, combinations_seen }
 import ./things { Thing }
 
 data Year { home: Home, child: Model, events: List<(Thing, Combination?)> }
