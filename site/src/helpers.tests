@@ -39,6 +39,13 @@ pub fn shelve(tab: BrowserTab, thing: Str, shelf: Str) {
   tab.click("Put it on the {shelf}")
 }
 
+// At 1, these three moves leave nothing within reach.
+pub fn put_everything_out_of_reach(tab: BrowserTab) {
+  shelve(tab, "Toolbox", "picture ledge")
+  shelve(tab, "Paintbox", "shelf over the bed")
+  shelve(tab, "Fairy tales", "shelf over the desk")
+}
+
 pub fn pass_years(tab: BrowserTab, count: Int) {
   for _ in 0..count {
     tab.click("Let the year go by")

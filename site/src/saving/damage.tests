@@ -2,7 +2,7 @@
 import json
 import test_tabs { css, open_tab }
 import ../helpers {
-  doors, lost_notice, open_hallway, open_saved, pass_years, saved_in, start_another,
+  doors, lost_notice, open_hallway, open_saved, pass_years, saved_in, start_another, toasts_in,
 }
 import ../rules/hallway { Hallway }
 import ../rules/samples { hallway_of, with_damage_to }
@@ -78,4 +78,65 @@ test "what's left of a damaged hallway can be played when it can't be saved" {
   tab.set_storage_full(true)
   pass_years(tab, 2)
   expect tab.is_visible("Cy at 6") and tab.stored(:local, "hallway") == damaged
+}
+
+// The save of Ada, Bo and Cy, who are Nos. 1 to 3 and are each at 2. Cy is open.
+fn save_of_three_at_two() -> Text {
+  tab = open_tab("/")
+  for i, name in ["Ada", "Bo", "Cy"] {
+    if i > 0 { start_another(tab) }
+    tab.type("Your child's name", name)
+    pass_years(tab, 1)
+  }
+
+  saved = tab.stored(:local, "hallway") else panic("each step is saved")
+  tab.close()
+  saved
+}
+
+// There's no such look, so these childhoods can't be read.
+fn with_plaits(saved: Str, names: [Str]) -> Text {
+  var damaged = Text(saved)
+  for name in names {
+    damaged = damaged.replace("\"{name}\",\"look\":\"mop\"", "\"{name}\",\"look\":\"plaits\"")
+  }
+
+  damaged
+}
+
+test "two childhoods that can't be read are painted over, and the third stays" {
+  tab = open_saved("hallway", with_plaits(save_of_three_at_two(), ["Ada", "Bo"]))
+  expect toasts_in(tab)
+    == ["Some saved childhoods couldn't be read, so they have been painted over."]
+  expect doors(tab) == ["No. 3 Open Cy at 2"]
+}
+
+test "if none of three childhoods can be read, a new one is No. 4" {
+  tab = open_saved("hallway", with_plaits(save_of_three_at_two(), ["Ada", "Bo", "Cy"]))
+  expect toasts_in(tab) == ["The saved childhoods couldn't be read, so this is a new one."]
+  expect doors(tab) == ["No. 4 Open Wren at 1"]
+}
+
+test "a save that has lost its last character loses no childhood" {
+  saved = save_of_three_at_two()
+  tab = open_saved("hallway", saved[..saved.size - 1])
+  expect toasts_in(tab)
+    == ["The save was damaged. Every childhood that could be read is still in the hallway."]
+  expect doors(tab) == ["No. 1 Ada at 2", "No. 2 Bo at 2", "No. 3 Open Cy at 2"]
+}
+
+test "a second damaged save is set aside beside the first" {
+  tab = open_saved("hallway", save_of_three_at_two())
+  var damaged = List<Text>()
+  for name in ["Ada", "Bo"] {
+    text = with_plaits(tab.stored(:local, "hallway") else panic("it's saved"), [name])
+    tab.store(:local, "hallway", text)
+    tab.reload()
+    pass_years(tab, 1)
+    damaged.push(text)
+  }
+
+  expect tab.stored(:local, "hallway.unread") == damaged[0]
+  expect tab.stored(:local, "hallway.unread.2") == damaged[1]
+  expect doors(tab) == ["No. 3 Open Cy at 4"]
 }

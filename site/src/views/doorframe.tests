@@ -1,7 +1,7 @@
 import json
 import random
 import test_tabs { BrowserTab, css, open_tab }
-import ../helpers { open_saved, pass_years, shelve }
+import ../helpers { open_saved, pass_years, put_everything_out_of_reach, shelve }
 import ../rules/hallway as hallway_rules { Hallway, Upbringing }
 import ../rules/samples { game_after }
 
@@ -15,6 +15,15 @@ test "each year leaves a mark at the child's height, with what was found" {
   expect tab.attribute("Age 2", "data-tip") == "86 cm: seed packets"
   expect tab.count(css(`.pencil[d^="M 3 -75 "], .pencil[d^="M 21 -86 "]`)) == 2
   expect tab.count(css(".faint")) == 1 and tab.count(css(`.faint[d^="M 3 -95 "]`)) == 1
+}
+
+test "even a quiet year leaves a mark, which the doorframe invites you to touch" {
+  tab = open_tab("/")
+  put_everything_out_of_reach(tab)
+  expect tab.texts(css(".invitation")) == ["One mark for every birthday"]
+  pass_years(tab, 1)
+  expect tab.attribute("Age 1", "data-tip") == "75 cm: a quiet year"
+  expect tab.texts(css(".invitation")) == ["Touch a mark to remember"]
 }
 
 test "a mark opens its year as it was, whatever has been moved since" {

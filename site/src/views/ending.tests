@@ -36,6 +36,34 @@ test "eighteen years end with a note, and eighteen marks that each open a scene"
     == ["A first discovery, on the top of the dresser, by climbing the stool"]
 }
 
+test "a tie for the second strongest interest goes to the higher in the notebook" {
+  tab = open_game(game_after([(12, :shelve(:fiddle, :bed))]))
+  for (interest, points) in [("nature", "12"), ("music", "11"), ("family", "11")] {
+    expect tab.texts(css(".interest-{interest} .points")) == [points]
+  }
+
+  expect tab.texts(css("#calling")) == [
+    "I didn't want to wake you. I'm off to record birdsong, in places where there's less of it each year.",
+  ]
+}
+
+// The fairy tales began a fear, and the toolbox a question. At 8, neither thing began a worry, took
+// a climb or was new.
+test "a year's picture in the album is of its most eventful memory, or else of its first" {
+  tab = open_game(game_after([]))
+  for (age, mark, pictured) in [
+    (6, "116 cm: atlas and fairy tales", "tales"),
+    (11, "144 cm: recipe tin and toolbox", "toolbox"),
+    (8, "128 cm: seed packets and seashell", "seeds"),
+  ] {
+    expect tab.attribute("Age {age}", "data-tip") == mark
+
+    // A picture's last layer has the child, and the thing that it's of.
+    subject = css("[aria-label=\"Picture at {age}\"] .snapshot > g:last-child [data-thing]")
+    expect tab.attribute(subject, "data-thing") == pictured
+  }
+}
+
 test "a child who still fears the sea leaves the radio, though it's in the most memories" {
   tab = open_game(game_after([
     (1, :shelve(:radio, :bed)), (1, :shelve(:shell, :over_desk)), (4, :carry(:ladder, :study)),

@@ -1,5 +1,5 @@
 import test_tabs { BrowserTab, css, open_tab }
-import ../helpers { pass_years, shelve }
+import ../helpers { pass_years, put_everything_out_of_reach, shelve }
 
 with test_tabs
 
@@ -92,4 +92,13 @@ test "no two buttons in the house overlap, whatever is held" {
   spots = tab.bounding_boxes(css(".spot"))
   expect spots.size > 16
   for i, spot in spots { expect not spots[..i].any(other => other.overlaps(spot)) }
+}
+
+test "with no moves left, the free shelves are faded, unless what's held has already moved" {
+  tab = open_tab("/")
+  put_everything_out_of_reach(tab)
+  for (name, refused) in [("Fiddle", 6), ("Toolbox", 0)] {
+    tab.click(name)
+    expect tab.count(css(".vacancy")) == 6 and tab.count(css(".vacancy.refused")) == refused
+  }
 }

@@ -1,5 +1,5 @@
 import test_tabs { css, open_tab }
-import ../helpers { open_game, pass_years, shelve }
+import ../helpers { open_game, pass_years, put_everything_out_of_reach }
 import ../rules/childhood { raised_in }
 import ../rules/prose { plain_text }
 import ../rules/samples { game_after, game_lived, moves_from }
@@ -70,9 +70,7 @@ test "a scene's passages are its memories' own words, and no others" {
 
 test "a year with nothing in reach still has a scene" {
   tab = open_tab("/")
-  shelve(tab, "Toolbox", "picture ledge")
-  shelve(tab, "Paintbox", "shelf over the bed")
-  shelve(tab, "Fairy tales", "shelf over the desk")
+  put_everything_out_of_reach(tab)
   expect tab.texts(css("#eyeing")) == ["Nothing that's in reach"]
   tab.click("Let the year go by")
   expect tab.is_visible("A quiet year") and tab.is_disabled("Younger")

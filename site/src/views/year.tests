@@ -1,11 +1,12 @@
 import json
 import test_tabs { BrowserTab, css, open_blank_tab, open_tab }
 import ../helpers {
-  do_differently, doors, open_childhood, open_hallway, paint_over, pass_years, place_of, saved_in,
-  shelve,
+  do_differently, doors, open_childhood, open_game, open_hallway, paint_over, pass_years, place_of,
+  saved_in, shelve,
 }
 import ../rules/hallway as hallway_rules { Hallway }
-import ../rules/samples { copied_at }
+import ../rules/house { Move }
+import ../rules/samples { copied_at, game_arranged }
 
 with test_tabs
 
@@ -17,6 +18,35 @@ test "the child goes and stands by whatever is most tempting" {
   expect tab.texts(css(".outlook dd")) == ["Radio", "Seashell, by 20 cm"]
   expect tab.count(css(".room .child")) == 1 and tab.count(css("#room-bedroom .child")) == 1
   expect tab.attribute(css(".sparkles"), "transform") == "translate(72 -48)"
+}
+
+// Nothing has been moved, and the year at this age is being arranged.
+fn open_at(age: Int) -> BrowserTab { open_game(game_arranged(List.filled(age, List<Move>()))) }
+
+test "with nothing in hand, the controls give the year's advice" {
+  (age, advice) = each([
+    (2, "Climbing has been invented. The stool raises the line in any room that you carry it to."),
+    (9, "A thing that's left on the bed is hard to ignore."),
+    (12, "A thing that's left on the bed is hard to ignore."),
+    (18, "This is the last year. Is there anything that you'd like to be found?"),
+  ])
+  tab = open_at(age)
+  expect tab.is_visible("Wren at {age}") and tab.texts(css(".hand")) == [advice]
+}
+
+test "a teenager who can reach everything misses nothing, and is done with what's been found" {
+  tab = open_at(13)
+  tab.click("Stepladder")
+  tab.click("Carry it to the study")
+  expect tab.texts(css(".outlook > *"))
+    == ["Has an eye on", "Old letters", "Just misses", "Matches, by 3 cm"]
+  pass_years(tab, 1)
+  expect tab.texts(css(".outlook dt")) == ["Has an eye on"] and tab.count(css("#missing")) == 0
+  expect tab.count(css(`.spot[data-tip*="Out of reach"]`)) == 0
+  tab.click("Old letters")
+  expect tab.texts(css("#prospect")) == ["Found at 13. It has said all that it has to say."]
+  tab.click("Stool")
+  expect tab.texts(css("#prospect")) == ["It adds 30 cm of reach in its room."]
 }
 
 test "the name and the look are kept, and a blank name gets a default" {
