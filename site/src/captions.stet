@@ -1,4 +1,4 @@
-// What the page tells the parent about the things in the house.
+// What the page tells the parent: how things stand in the house, its advice, and its notices.
 import ./rules/combinations { Outcome }
 import ./rules/curiosity { is_done_with }
 import ./rules/forecast { Forecast }
@@ -85,13 +85,22 @@ fn move_in_words(move: Move) -> Text {
   }
 }
 
-pub fn obstacle_notice(obstacle: Obstacle) -> Text {
-  match obstacle {
-    :in_the_way(thing, shelf) =>
+// Why a step that the parent took did nothing.
+pub type Refusal = behind_another_tab | no_moves_left | hallway_full | cannot_repeat(Obstacle)
+
+pub fn refusal_notice(refusal: Refusal) -> Text {
+  match refusal {
+    :behind_another_tab => "The game has changed in another tab, so nothing was done."
+    :no_moves_left => "You can move only three things a year. Put one back to move another."
+    :hallway_full => "The hallway is full. Paint over a doorframe first."
+    :cannot_repeat(:in_the_way(thing, shelf)) =>
       "Nothing was moved. The {shelf.label} is taken by the {thing.label}."
-    :too_many_moves => "Nothing was moved. With your own moves, that would make more than three."
+    :cannot_repeat(:too_many_moves) =>
+      "Nothing was moved. With your own moves, that would make more than three."
   }
 }
+
+pub fn painting_question(number: Int) -> Text { "Paint over No. {number}?" }
 
 pub fn painting_warning(name: Str, game: Game) -> Text {
   if game.is_over() { return "{name}'s finished childhood will be gone for good." }

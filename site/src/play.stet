@@ -4,7 +4,7 @@ import storage
 import widgets/dialog
 import widgets/toasts
 import ./art/child { Look }
-import ./captions { loss_notice, obstacle_notice, painting_warning }
+import ./captions { Refusal, loss_notice, painting_question, painting_warning, refusal_notice }
 import ./rules/childhood { raised_in }
 import ./rules/game { Game }
 import ./rules/growth { Age }
@@ -101,13 +101,10 @@ fn report(left: Remains) {
 
 // Every change to the save goes through here. The parent decided on it while looking at `seen`, so
 // it's refused if another tab has saved something else since then.
-fn change(seen: Hallway, make_change: pure fn(edit Hallway)) -> ignorable Bool {
+fn change(seen: Hallway, make_change: pure fn(edit Hallway)) -> Bool {
   catch_up_with_the_old_save()
   catch_up_with_the_hallway()
-  if @hallway != seen {
-    toasts.show("The game has changed in another tab, so nothing was done.")
-    return false
-  }
+  if @hallway != seen { return false }
 
   // After a failed save, the slot's own `change` never saves over a text that it hasn't read.
   var changed = copy seen
@@ -157,8 +154,21 @@ fn follow_another_tab() {
   let_go()
 }
 
-fn change_open(make_change: pure fn(edit Upbringing)) -> ignorable Bool {
-  change(@hallway, saved => saved.change_open(make_change))
+// Makes a change that the parent decided on while looking at `seen`, or says why not. `refusal` is
+// why the rules will do nothing with it, if they will. A tab that's behind is told only that, since
+// the refusal may not hold in the game as it now is.
+fn take_step(
+  seen: Hallway,
+  make_change: pure fn(edit Hallway),
+  refusal: Refusal? = none,
+) -> ignorable Bool {
+  why_not = if change(seen, make_change) { refusal } else { some(Refusal.behind_another_tab) }
+  if why_not is some(reason) { toasts.show(refusal_notice(reason)) }
+  why_not is none
+}
+
+fn change_open(make_change: pure fn(edit Upbringing), refusal: Refusal? = none) -> ignorable Bool {
+  take_step(@hallway, saved => saved.change_open(make_change), refusal: refusal)
 }
 
 pub fn set_name(text: Str) { change_open(open => open.name = text) }
@@ -169,13 +179,10 @@ pub fn pick_up(movable: Movable) { @held = movable }
 
 pub fn put_down() { @held = none }
 
-// A tab that's behind is told so, since the year may have moves left.
 pub fn rearrange(move: Move) {
   put_down()
-  is_allowed = @current.allows(move)
-  if change_open(open => { _ = open.game.rearrange(move) }) and not is_allowed {
-    toasts.show("You can move only three things a year. Put one back to move another.")
-  }
+  refusal: Refusal? = if @current.allows(move) { none } else { :no_moves_left }
+  change_open(open => { _ = open.game.rearrange(move) }, refusal: refusal)
 }
 
 pub fn put_everything_back() {
@@ -183,12 +190,11 @@ pub fn put_everything_back() {
   change_open(open => open.game.put_everything_back())
 }
 
-// A tab that's behind is told so, since what it sees in the way may have gone.
 pub fn repeat_last_time() {
   put_down()
-  obstacle = @current.obstacle_to(@last_moves else return)
-  if not change(@hallway, saved => do_as_last_time(edit saved)) { return }
-  if obstacle is some(reason) { toasts.show(obstacle_notice(reason)) }
+  moves = @last_moves else return
+  refusal = @current.obstacle_to(moves).map(obstacle => Refusal.cannot_repeat(obstacle))
+  take_step(@hallway, saved => do_as_last_time(edit saved), refusal: refusal)
 }
 
 pub fn pass_a_year() {
@@ -225,7 +231,7 @@ fn go_in() {
 pub fn arrive() { @is_arriving = false }
 
 pub fn open_childhood(number: Int) -> ignorable Bool {
-  is_open = change(@hallway, saved => saved.choose(number))
+  is_open = take_step(@hallway, saved => saved.choose(number))
   if is_open { go_in() }
   is_open
 }
@@ -238,15 +244,9 @@ pub fn do_differently(age: Age) {
   add_childhood(saved => { _ = saved.do_differently(age) })
 }
 
-// A tab that's behind is told so, since the hallway may no longer be full.
 fn add_childhood(add: pure fn(edit Hallway)) {
-  seen = @hallway
-  if not change(seen, add) { return }
-  if seen.is_full() {
-    toasts.show("The hallway is full. Paint over a doorframe first.")
-  } else {
-    go_in()
-  }
+  refusal: Refusal? = if @hallway.is_full() { :hallway_full } else { none }
+  if take_step(@hallway, add, refusal: refusal) { go_in() }
 }
 
 pub action paint_over(kept: Kept) {
@@ -254,11 +254,11 @@ pub action paint_over(kept: Kept) {
 
   asked_about = @hallway
   is_sure = await dialog.confirm(
-    "Paint over No. {kept.number}?",
+    painting_question(kept.number),
     detail: painting_warning(name_of(kept.upbringing), kept.upbringing.game),
     accept: "Paint over it",
     decline: "Keep it",
     is_destructive: true,
   )
-  if is_sure { change(asked_about, saved => saved.paint_over(kept.number)) }
+  if is_sure { take_step(asked_about, saved => saved.paint_over(kept.number)) }
 }
