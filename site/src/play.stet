@@ -1,54 +1,21 @@
-// The page's state. Only the parent's choices are saved, and the childhood follows from them.
-import json { Json }
-import storage
+// The page's state, and what each button does. Only the parent's choices are saved, and the
+// childhood follows from them.
 import widgets/dialog
 import widgets/toasts
 import ./art/child { Look }
-import ./captions { Refusal, loss_notice, painting_question, painting_warning, refusal_notice }
+import ./captions { Refusal, painting_question, painting_warning, refusal_notice }
 import ./rules/childhood { raised_in }
-import ./rules/game { Game }
 import ./rules/growth { Age }
 import ./rules/hallway as hallway_rules { Hallway, Kept, Upbringing }
 import ./rules/house { Movable, Move }
 import ./rules/last_time { do_as_last_time, moves_last_time }
-import ./rules/salvage { Remains, remains_of }
+import ./saving/saved_hallway { saved_hallway }
 
 pub const default_name = "Wren"
 
-// What the page saved before it had a hallway.
-data Saved { game: Game = Game(), name: Text = "", look: Look = :mop }
-Saved is Json
+live save = saved_hallway(on.outside_change: let_go())
 
-live old_store = storage.slot("childhood", Saved {}, on.outside_change: let_go())
-
-live is_old_save_lost = @old_store.is_unreadable and @old_store.found is none
-
-// What's left of the saved hallway, if it was damaged before this tab had read it.
-var remains = look_for_damage()
-
-// The hallway until one that's whole has been read or saved.
-live first_hallway = match @remains {
-  some(left) => left.hallway()
-  none if @is_old_save_lost => remains_of("").hallway()
-  none => Hallway(first: upbringing_in(@old_store.value))
-}
-
-// This has a key of its own, or a tab that still has the old page open would save over it.
-live store = storage.slot("hallway", @first_hallway, on.outside_change: follow_another_tab())
-
-// While saving fails, this is the hallway that the save holds unless another tab has played.
-var before_unsaved_steps = Hallway()
-
-fn upbringing_in(saved: Saved) -> Upbringing {
-  Upbringing { name: saved.name, look: saved.look, game: saved.game }
-}
-
-fn look_for_damage() -> Remains? {
-  text = try Storage.get(:local, "hallway")
-  if json.try_decode<Hallway>(text) is none { remains_of(text) } else { none }
-}
-
-pub live hallway = @store.value
+pub live hallway = @save.hallway
 
 pub live current = @hallway.opened().game
 pub live home = @current.home
@@ -86,74 +53,6 @@ pub live is_covered = @scene is not none or @is_in_hallway
 // focus. On a phone, that also brings it into view.
 pub var is_arriving = false
 
-// A tab that was already open keeps its game, so it has no loss to report.
-task report_an_unreadable_save {
-  run while @store.found is none and (@store.is_unreadable or @is_old_save_lost)
-
-  @remains = look_for_damage()
-  let_go()
-  report(@remains else remains_of(""))
-}
-
-fn report(left: Remains) {
-  toasts.show(loss_notice(left.readable.size, left.lost), kind: :warning, duration: 0s)
-}
-
-// Every change to the save goes through here. The parent decided on it while looking at `seen`, so
-// it's refused if another tab has saved something else since then.
-fn change(seen: Hallway, make_change: pure fn(edit Hallway)) -> Bool {
-  catch_up_with_the_old_save()
-  catch_up_with_the_hallway()
-  if @hallway != seen { return false }
-
-  // After a failed save, the slot's own `change` never saves over a text that it hasn't read.
-  var changed = copy seen
-  make_change(edit changed)
-  @store.set(changed)
-  true
-}
-
-// The old save is only read, and only until there's a hallway.
-fn catch_up_with_the_old_save() {
-  if Storage.get(:local, "hallway") is not none { return }
-  @old_store.read_again()
-  if @old_store.is_unreadable {
-    _ = Storage.set(:local, "childhood.unread", Storage.get(:local, "childhood"))
-  }
-}
-
-// The slot doesn't take what another tab has saved if that's damaged, or while its own save has
-// failed. Saving over it mends either, unless it has something that this tab hasn't seen.
-fn catch_up_with_the_hallway() {
-  @store.read_again()
-  if not @store.has_failed {
-    @before_unsaved_steps = @hallway
-    if not @store.is_unreadable { return }
-  }
-
-  text = Storage.get(:local, "hallway") else return
-  if json.try_decode<Hallway>(text) is some(saved) {
-    if saved != @before_unsaved_steps { take_up(saved) }
-    return
-  }
-
-  left = remains_of(text)
-  if left.are_all_in(@before_unsaved_steps) or left.hallway() == @before_unsaved_steps { return }
-  take_up(left.hallway())
-  report(left)
-}
-
-fn take_up(saved: Hallway) {
-  @before_unsaved_steps = saved
-  @store.set(saved)
-  follow_another_tab()
-}
-
-fn follow_another_tab() {
-  @remains = none
-  let_go()
-}
-
 // Makes a change that the parent decided on while looking at `seen`, or says why not. `refusal` is
 // why the rules will do nothing with it, if they will. A tab that's behind is told only that, since
 // the refusal may not hold in the game as it now is.
@@ -162,7 +61,7 @@ fn take_step(
   make_change: pure fn(edit Hallway),
   refusal: Refusal? = none,
 ) -> ignorable Bool {
-  why_not = if change(seen, make_change) { refusal } else { some(Refusal.behind_another_tab) }
+  why_not = if @save.change(seen, make_change) { refusal } else { some(Refusal.behind_another_tab) }
   if why_not is some(reason) { toasts.show(refusal_notice(reason)) }
   why_not is none
 }
@@ -260,5 +159,7 @@ pub action paint_over(kept: Kept) {
     decline: "Keep it",
     is_destructive: true,
   )
-  if is_sure { take_step(asked_about, saved => saved.paint_over(kept.number)) }
+  if is_sure {
+    take_step(asked_about, saved => saved.paint_over(kept.number))
+  }
 }

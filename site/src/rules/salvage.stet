@@ -8,6 +8,9 @@ const opening = `"number":`
 
 pub data Remains { readable: List<Kept>, lost: Int, begun: Int, open: Int? }
 
+// What remains of a save that had one childhood, if none of it can be read.
+pub fn nothing_readable() -> Remains { Remains { readable: [], lost: 1, begun: 1, open: none } }
+
 pub fn remains_of(text: Str) -> Remains {
   pieces = text.split_text(opening).list()[1..]
   readable = pieces.filter_map(piece => childhood_in(piece))

@@ -51,6 +51,10 @@ test "a childhood whose number is taken gets a new one" {
   expect numbers_in(hallway) == [1, 2, 5] and hallway.open == 2
 }
 
+test "an empty text is one childhood that can't be read" {
+  expect remains_of("") == nothing_readable()
+}
+
 test "if nothing can be read, a new childhood takes the next number" {
   (saved, next) = each([("", 2), ("null", 2), (json.encode(three()).replace("alcove", "desk"), 5)])
   expect numbers_in(remains_of(saved).hallway()) == [next]
