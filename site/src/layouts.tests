@@ -1,4 +1,4 @@
-// The page in windows of every shape.
+// The page in windows of every shape. site/layouts.css says what the layouts are.
 import test_tabs { BoundingBox, BrowserTab, css, open_tab, wait }
 import ./captions { capitalized }
 import ./helpers { open_hallway, open_longest_line, paint_over, pass_years, saved_in, shelve }

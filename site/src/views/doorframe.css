@@ -1,7 +1,6 @@
 .doorframe {
   grid-area: door;
-  position: sticky;
-  top: 0.75rem;
+  position: relative;
   display: block;
   align-self: start;
   container-type: inline-size;
@@ -63,13 +62,6 @@ p {
 .invitation {
   bottom: 20%;
   font-size: 7.8cqw;
-}
-
-@media (max-width: 40rem), (max-height: 22rem) {
-  .doorframe {
-    position: relative;
-    top: 0;
-  }
 }
 
 @media (max-width: 40rem) {

@@ -30,14 +30,6 @@ h1 {
   background: #6b4a37;
 }
 
-/* The notebook can be longer than the window, and scrolls past the house. */
-@media (width > 62rem) and (height > 22rem) {
-  .house {
-    position: sticky;
-    top: 0.75rem;
-  }
-}
-
 @media (max-width: 40rem) {
   .rooms { grid-template-columns: 1fr }
   h1 { bottom: 1.4cqw; font-size: 6.8cqw }

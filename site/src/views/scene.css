@@ -6,6 +6,7 @@
   max-width: none;
   max-height: calc(100dvh - 1rem);
   padding: 0;
+  overflow-y: auto;
   background: var(--sheet);
   color: var(--ink);
 }
@@ -50,7 +51,6 @@ h2 {
   margin: 0;
   padding: 0.9rem clamp(0.8rem, 3vw, 1.5rem);
   border-block: 1px solid #e8dcc4;
-  overflow-y: auto;
 }
 
 article {
@@ -142,10 +142,4 @@ h4 {
   footer .primary,
   .redo { flex: auto; margin: 0; padding-inline: 0.5rem }
   .redo :global(svg) { display: none }
-}
-
-/* In a short window, the heading and the buttons scroll with the story. */
-@media (max-height: 22rem), (max-width: 40rem) and (height < 30rem) {
-  .scene { overflow-y: auto }
-  .memories { flex: none; overflow-y: visible }
 }

@@ -60,24 +60,16 @@ h2 {
   font-weight: 600;
 }
 
+/* On a tablet or a phone the controls may float over the house, as layouts.css says, so they take
+   as little height as they can. */
 @media (max-width: 62rem) {
   .controls {
-    position: fixed;
-    z-index: 2;
-    inset: auto 0 0;
     max-width: 34rem;
-    max-height: 50dvh;
     overflow-y: auto;
-    margin-inline: auto;
     gap: 0.3rem;
     padding-block: 0.5rem;
-    border-radius: 0.8rem 0.8rem 0 0;
-    box-shadow: 0 -0.2rem 1rem #46362d33;
   }
 
-  .hand { min-height: 0 }
-
-  /* The controls cover the house here, so the line takes as little height as it can. */
   .last-time {
     grid-template-columns: 1fr auto;
     align-items: center;
@@ -96,17 +88,4 @@ h2 {
     line-height: 1.15;
     white-space: normal;
   }
-}
-
-/* A short window has no room for them to float, so they scroll with the page. */
-@media (max-height: 22rem), (max-width: 40rem) and (height < 30rem) {
-  .controls {
-    position: static;
-    max-height: none;
-    margin-inline: 0;
-    border-radius: 0.6rem;
-    box-shadow: none;
-  }
-
-  .hand { min-height: 4lh }
 }
