@@ -47,9 +47,7 @@ view Name() {
     restart on play.name, viewport.width, viewport.height
 
     @size = full_size
-
-    // A few plain letters fit in any font, and a test that measures nothing needs no Chromium.
-    if play.name.size <= 4 and play.name.char_count() == play.name.size { return }
+    if fits_in_any_font(play.name) { return }
     await next_draw()
     while @size > 1.0 and is_name_too_large() {
       @size -= 0.5
@@ -59,6 +57,10 @@ view Name() {
 
   <p class="name" style.font-size="{@size}cqw"><span>{play.name}</span></p>
 }
+
+// Four ASCII characters always fit, though a few wide ones such as "‱" might not. Such a name isn't
+// measured, so a test of Wren or Ada can run in the simulated browser, which has no layout.
+fn fits_in_any_font(name: Str) -> Bool { name.is_ascii() and name.size <= 4 }
 
 fn is_name_too_large() -> Bool {
   frame = page.rect(".doorframe") else return false
