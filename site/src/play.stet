@@ -2,13 +2,13 @@
 // childhood follows from them.
 import widgets/dialog
 import widgets/toasts
-import ./art/child { Look }
 import ./captions { Refusal, painting_question, painting_warning, refusal_notice }
 import ./rules/childhood { raised_in }
 import ./rules/growth { Age }
 import ./rules/hallway as hallway_rules { Hallway, Kept, Upbringing }
 import ./rules/house { Movable, Move }
 import ./rules/last_time { do_as_last_time, moves_last_time }
+import ./rules/looks { Look }
 import ./saving/saved_hallway { saved_hallway }
 
 pub const default_name = "Wren"

@@ -1,20 +1,25 @@
 // The child, who is drawn exactly as tall as the rules say, with their feet at the origin.
-import json { Json }
 import ../rules/growth { Age, Stage, height_at, stage_at, stretch_at }
-
-pub table Look | label: Str   | skin: Literal | hair: Literal {
-  mop          | "Red mop"    | "#f7d5b8"     | "#c4622d"
-  curls        | "Dark curls" | "#a8714c"     | "#2f2320"
-  bob          | "Black bob"  | "#ebc49a"     | "#2b2a33"
-  buns         | "Brown buns" | "#cf9a6e"     | "#5b3823"
-}
-
-pub Look is Json
+import ../rules/looks { Look }
 
 pub type Mood = glad | curious | afraid
 
 // A reach is toward a point that's `across` to the right of the feet, and `up` above them.
 pub type Pose = standing | holding | reaching(across: Int, up: Int)
+
+table skin(look: Look) -> Literal {
+  :mop   => "#f7d5b8"
+  :curls => "#a8714c"
+  :bob   => "#ebc49a"
+  :buns  => "#cf9a6e"
+}
+
+table hair(look: Look) -> Literal {
+  :mop   => "#c4622d"
+  :curls => "#2f2320"
+  :bob   => "#2b2a33"
+  :buns  => "#5b3823"
+}
 
 table sweater(stage: Stage) -> Literal {
   :toddler => "#f0b93f"
@@ -80,7 +85,7 @@ pub view Child(age: Age, look: Look, pose: Pose, mood: Mood, children: view()) {
     <g transform="translate(0 {-carrying_height(@figure)})">children()</g>
     for side in [-1, 1] {
       tip = hand(@figure, pose, F64(side))
-      <circle cx={tip.x} cy={tip.y} r={@figure.head * 0.28} fill={look.skin}/>
+      <circle cx={tip.x} cy={tip.y} r={@figure.head * 0.28} fill={skin(look)}/>
     }
   </g>
 }
@@ -93,7 +98,7 @@ view Body(figure: Figure, look: Look, color: Literal) {
     <Limb path="M {x} {hip} L {x * 1.1} -8" width={girth * 0.7} color="#4d6280"/>
     <path d="M {x * 1.3 - girth * 0.5} 0 a {girth * 0.5} 7 0 0 1 {girth} 0 z" fill="#fbf3e0"/>
   }
-  <rect x="-4" y={shoulder - 10.0} width="8" height="10" fill={look.skin}/>
+  <rect x="-4" y={shoulder - 10.0} width="8" height="10" fill={skin(look)}/>
   <path
     d="M {-girth} {hip + 3.0} L {1.0 - girth} {shoulder + 3.0} Q {1.0 - girth} {shoulder - 4.0} -4 {shoulder - 4.0} q 4 4 8 0 Q {girth - 1.0} {shoulder - 4.0} {girth - 1.0} {shoulder + 3.0} L {girth} {hip + 3.0} z"
     fill={color}
@@ -113,11 +118,11 @@ view Limb(path: Str, width: F64, color: Literal) {
 
 // A head of radius 14, around the origin.
 pub view Head(look: Look, mood: Mood) {
-  <g fill={look.hair}><HairBehind look={look}/></g>
-  <circle cx="-13" cy="3" r="2.8" fill={look.skin}/>
-  <circle cx="13" cy="3" r="2.8" fill={look.skin}/>
-  <circle cy="1" r="13" fill={look.skin}/>
-  <path d="M -13.5 0 a 13.5 14 0 0 1 27 0 {fringe(look)} z" fill={look.hair}/>
+  <g fill={hair(look)}><HairBehind look={look}/></g>
+  <circle cx="-13" cy="3" r="2.8" fill={skin(look)}/>
+  <circle cx="13" cy="3" r="2.8" fill={skin(look)}/>
+  <circle cy="1" r="13" fill={skin(look)}/>
+  <path d="M -13.5 0 a 13.5 14 0 0 1 27 0 {fringe(look)} z" fill={hair(look)}/>
   for side in [-1, 1] {
     <circle cx={side * 8} cy="6.5" r="2.4" fill="#e2665044" stroke="none"/>
     <circle cx={side * 5} cy="2" r="1.5" fill="#2f2320" stroke="none"/>

@@ -1,9 +1,10 @@
 // The picture of a memory: a close-up of the room, as it was arranged that year.
 import ../rules/growth { Age, height_at }
 import ../rules/house { Furniture, Home }
+import ../rules/looks { Look }
 import ../rules/memory { Memory }
 import ../rules/things { Thing }
-import ./child { Child, Look, Mood, Pose }
+import ./child { Child, Mood, Pose }
 import ./daydreams { Daydream, Dread }
 import ./furnished { Contents, Sparkles, standing_spot }
 import ./movables { FurnitureArt, ThingArt }

@@ -47,7 +47,7 @@ pub proof fn a_copy_that_follows_stays_in_step(hallway: Hallway, original: Kept)
   prove home_after(ours, ours.years.size) == before
   prove has_both_changes(after, ours.home, before, after)
   prove would_be_moved(ours, before, after) == after.changes_since(before)
-  prove is_possible(ours, before, after)
+  prove can_be_repeated(ours, before, after)
   if moves_last_time(hallway) is some(moves) {
     prove lists_the_changes(moves, before, after)
     if moves.all(move => ours.home.is_in_place(move)) {

@@ -1,8 +1,8 @@
 // The childhoods that are kept, and which of them is open.
 import json { Json }
-import ../art/child { Look }
 import ./game { Game }
 import ./growth { Age }
+import ./looks { Look }
 
 pub const most_kept = 12
 
@@ -44,8 +44,9 @@ pub fn Hallway.new(first: Upbringing = Upbringing()) -> Hallway {
   Hallway { begun: 1, open: 1, kept: [Kept { number: 1, upbringing: first }] }
 }
 
-// Makes a hallway from what could be read of a damaged one. One whose number is taken gets another.
-pub fn Hallway.of(readable: [Kept], begun: Int, open: Int?) -> Hallway {
+// Makes a hallway from what could be read of a damaged save. One whose number is taken gets
+// another.
+pub fn Hallway.salvaged(readable: [Kept], begun: Int, open: Int?) -> Hallway {
   claim result.begun >= begun
   claim if readable.size <= 12 {
     every one in readable {

@@ -80,7 +80,7 @@ spec fn would_be_moved(game: Game, before: Home, after: Home) -> Int {
     )
 }
 
-spec fn is_possible(game: Game, before: Home, after: Home) -> Bool {
+spec fn can_be_repeated(game: Game, before: Home, after: Home) -> Bool {
   not would_share_a_shelf(game.home, before, after) and would_be_moved(game, before, after) <= 3
 }
 
@@ -105,7 +105,7 @@ pub fn do_as_last_time(edit hallway: Hallway) {
     after = home_after(one.upbringing.game, ours.years.size + 1)
     home = hallway.opened().game.home
     if is_last_time(old hallway, one) {
-      if is_possible(ours, before, after) {
+      if can_be_repeated(ours, before, after) {
         has_both_changes(home, ours.home, before, after)
       } else {
         home == ours.home
@@ -129,7 +129,7 @@ pub fn do_as_last_time(edit hallway: Hallway) {
 
 proof fn the_listed_moves_are_made(game: Game, moves: [Move], before: Home, after: Home) {
   require lists_the_changes(moves, before, after)
-  claim (game.obstacle_to(moves) is none) == is_possible(game, before, after)
+  claim (game.obstacle_to(moves) is none) == can_be_repeated(game, before, after)
   claim if game.obstacle_to(moves) is none {
     has_both_changes(all_moved(game.home, moves), game.home, before, after)
   }

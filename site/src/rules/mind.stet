@@ -49,10 +49,10 @@ pub fn combine(past: [Memory], age: Age, thing: Thing, at_hand: [Thing]) -> Comb
 
   claim is_the_combination(past, age, thing, at_hand, result)
 
-  Combination.all.first_where(combination => is_possible(past, age, thing, at_hand, combination))
+  Combination.all.first_where(combination => can_combine(past, age, thing, at_hand, combination))
 }
 
-fn is_possible(
+fn can_combine(
   past: [Memory],
   age: Age,
   thing: Thing,

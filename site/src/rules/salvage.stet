@@ -42,7 +42,7 @@ fn number_after(text: Str, label: Str) -> Int? {
 }
 
 // The hallway as it would be if the lost childhoods had been painted over.
-pub fn Remains.hallway(self) -> Hallway { Hallway.of(@readable, @begun, @open) }
+pub fn Remains.hallway(self) -> Hallway { Hallway.salvaged(@readable, @begun, @open) }
 
 // Whether saving this hallway over the damaged text would lose nothing that can still be read.
 pub fn Remains.are_all_in(self, hallway: Hallway) -> Bool {

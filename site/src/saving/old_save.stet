@@ -1,9 +1,9 @@
 // The save from before the page had a hallway, which holds one childhood. It's only ever read.
 import json { Json }
 import storage
-import ../art/child { Look }
 import ../rules/game { Game }
 import ../rules/hallway { Upbringing }
+import ../rules/looks { Look }
 
 const storage_key = "childhood"
 

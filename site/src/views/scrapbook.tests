@@ -1,10 +1,10 @@
 import test_tabs { BrowserTab, css, open_tab }
-import ../art/child { Look }
 import ../helpers {
   do_differently, doors, expect_counts, open_hallway, paint_over, pass_years, place_of,
   read_in_hallway, shelve,
 }
 import ../rules/hallway as hallway_rules { Hallway }
+import ../rules/looks { Look }
 import ../rules/samples { game_lived, moves_from }
 
 with test_tabs

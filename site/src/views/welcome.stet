@@ -1,6 +1,7 @@
 // What's shown before the first year: the idea of the game, and who the child is.
-import ../art/child { Head, Look }
+import ../art/child { Head }
 import ../play
+import ../rules/looks { Look }
 
 pub view Welcome() {
   <p class="premise">
