@@ -50,19 +50,26 @@ pub table Combination | first: Thing | second: Thing | from: Int | until: Int | 
 
 pub fn Combination.involves(self, thing: Thing) -> Bool { thing == @first or thing == @second }
 
+// The row that raises each worry, in the order of Worry's cases. It's asked for too often to
+// search.
+const causes = Worry.all.map(worry => row_with(:raises(worry)))
+
+fn row_with(outcome: Outcome) -> Combination {
+  Combination.all.first_where(row => row.outcome == outcome)
+    else panic("every worry has a cause and a cure")
+}
+
 // A fear is of the two things that raised it. A question makes nothing frightening.
 pub fn makes_frightening(worry: Worry, thing: Thing) -> Bool {
   claim result == (fear_of(thing) == worry)
 
-  worry.kind == :fear
-    and Combination.all.any(cause => cause.outcome == :raises(worry) and cause.involves(thing))
+  worry.kind == :fear and causes[Int(worry)].involves(thing)
 }
 
 pub fn cure_for(worry: Worry) -> Combination {
   claim (result.first, result.second, result.from) == remedy_for(worry)
 
-  Combination.all.first_where(combination => combination.outcome == :settles(worry))
-    else panic("every worry has a cure")
+  row_with(:settles(worry))
 }
 
 // What has to have come about in an earlier year.

@@ -27,12 +27,6 @@ fn pressed_if_enabled(hallway: Hallway) -> Hallway {
   after
 }
 
-fn a_year_later(game: Game) -> Game {
-  var later = copy game
-  later.pass_a_year()
-  later
-}
-
 pub proof fn a_copy_that_follows_stays_in_step(hallway: Hallway, original: Kept) {
   spec ours = hallway.opened().game
   spec theirs = original.upbringing.game

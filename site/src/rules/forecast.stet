@@ -2,7 +2,7 @@
 import ./childhood { Childhood, a_year_on, one_more_year, raised_in }
 import ./combinations { cure_for, makes_frightening }
 import ./curiosity { is_done_with }
-import ./game { Game }
+import ./game { Game, a_year_later }
 import ./growth { Age, last_age, next_stage_begins, stage_at }
 import ./house { Home }
 import ./memory { Memory }
@@ -72,12 +72,6 @@ pub proof fn a_promise_is_kept(childhood: Childhood, home: Home, worry: Worry) {
     forecast = forecast_for(childhood.memories, coming, older.homes.size, worry)
     (forecast == Forecast.will_lift) == not open_worries(older.memories).has(worry)
   }
-}
-
-fn a_year_later(game: Game) -> Game {
-  var later = copy game
-  later.pass_a_year()
-  later
 }
 
 // These are the calls that the page makes, before and after the parent lets a year go by. The past

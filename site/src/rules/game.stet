@@ -114,6 +114,13 @@ pub fn Game.pass_a_year(edit self) {
   if not @is_over() { @years.push(@home) }
 }
 
+// For claims, which can't edit a game.
+pub fn a_year_later(game: Game) -> Game {
+  var later = copy game
+  later.pass_a_year()
+  later
+}
+
 // The game as it was just before the year at this age went by.
 pub fn Game.back_at(self, age: Age) -> Game {
   require age <= @years.size
@@ -177,6 +184,32 @@ pub proof fn the_moves_left_are_right(game: Game, movables: [Movable]) {
   only_moves_count(start, game.home, movables)
 }
 
+// What `changes_since` counts, as a list.
+spec fn counted(before: Home, after: Home) -> [Movable] {
+  claim result.size == after.changes_since(before)
+  claim result.all_distinct(movable => movable)
+  claim every movable: Movable { result.has(movable) == has_moved(movable, before, after) }
+
+  things = Thing.all.filter(thing => after.shelf_of(thing) != before.shelf_of(thing))
+  pieces = Furniture.all.filter(piece => after.room_of(piece) != before.room_of(piece))
+  prove things.all_distinct(thing => thing)
+  all = things.map(thing => Movable.thing(thing)) + pieces.map(piece => Movable.furniture(piece))
+  prove every movable: Movable { all.has(movable) == has_moved(movable, before, after) } by {
+    match movable {
+      :thing(thing) => {
+        prove Thing.all.has(thing)
+        prove things.has(thing) == has_moved(movable, before, after)
+      }
+      :furniture(piece) => {
+        prove Furniture.all.has(piece)
+        prove pieces.has(piece) == has_moved(movable, before, after)
+      }
+    }
+  }
+
+  all
+}
+
 proof fn only_moves_count(before: Home, after: Home, movables: [Movable]) {
   require every movable: Movable {
     if has_moved(movable, before, after) { movables.has(movable) }
@@ -184,12 +217,7 @@ proof fn only_moves_count(before: Home, after: Home, movables: [Movable]) {
 
   claim after.changes_since(before) <= movables.size
 
-  things = Thing.all.filter(thing => after.shelf_of(thing) != before.shelf_of(thing))
-  pieces = Furniture.all.filter(piece => after.room_of(piece) != before.room_of(piece))
-  counted =
-    things.map(thing => Movable.thing(thing)) + pieces.map(piece => Movable.furniture(piece))
-  prove things.all_distinct(thing => thing)
-  pigeonhole(counted, movable => movable, movables)
+  pigeonhole(counted(before, after), movable => movable, movables)
 }
 
 proof fn every_move_counts(before: Home, after: Home, movables: [Movable]) {
@@ -197,23 +225,5 @@ proof fn every_move_counts(before: Home, after: Home, movables: [Movable]) {
   require every movable in movables { has_moved(movable, before, after) }
   claim movables.size <= after.changes_since(before)
 
-  things = Thing.all.filter(thing => after.shelf_of(thing) != before.shelf_of(thing))
-  pieces = Furniture.all.filter(piece => after.room_of(piece) != before.room_of(piece))
-  counted =
-    things.map(thing => Movable.thing(thing)) + pieces.map(piece => Movable.furniture(piece))
-  prove counted.size == after.changes_since(before)
-  prove every movable in movables { counted.has(movable) } by {
-    match movable {
-      :thing(thing) => {
-        prove Thing.all.has(thing)
-        prove things.has(thing)
-      }
-      :furniture(piece) => {
-        prove Furniture.all.has(piece)
-        prove pieces.has(piece)
-      }
-    }
-  }
-
-  pigeonhole(movables, movable => movable, counted)
+  pigeonhole(movables, movable => movable, counted(before, after))
 }

@@ -80,7 +80,7 @@ pub fn Hallway.has(self, number: Int) -> Bool { @kept.any(one => one.number == n
 
 pub fn Hallway.is_full(self) -> Bool { @kept.size == most_kept }
 
-fn Hallway.place_of_open(self) -> Int {
+pub fn Hallway.place_of_open(self) -> Int {
   @kept.find_where(one => one.number == @open) else panic("the open childhood is kept")
 }
 
@@ -90,10 +90,14 @@ pub fn Hallway.opened(self) -> read Upbringing {
   @kept[@place_of_open()].upbringing
 }
 
-// The childhood that the open one was copied from, unless that has been painted over.
-pub fn Hallway.original(self) -> read Kept? {
-  copied_from = @kept[@place_of_open()].copied_from
-  @kept.first_where(one => copied_from == one.number)
+// Where in `kept` the childhood is that this one was copied from, unless it has been painted over.
+pub fn Hallway.place_of_original(self, twin: Kept) -> Int? {
+  claim (result is none) == every other in @kept { twin.copied_from != other.number }
+  claim if result is some(place) {
+    0 <= place < @kept.size and twin.copied_from == @kept[place].number
+  }
+
+  @kept.find_where(other => twin.copied_from == other.number)
 }
 
 pub fn Hallway.change_open(edit self, change: pure fn(edit Upbringing)) {

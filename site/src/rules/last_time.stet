@@ -1,6 +1,6 @@
 // The moves that a copy's original made in the year that's being arranged, and making them again.
 import ./childhood { raised_in }
-import ./game { Game, agree, all_moved, leaves_alone }
+import ./game { Game, a_year_later, agree, all_moved, leaves_alone }
 import ./growth { Age }
 import ./hallway { Hallway, Kept }
 import ./house {
@@ -36,7 +36,8 @@ pub fn moves_last_time(hallway: Hallway) -> List<Move>? {
     }
   }
 
-  original = (try hallway.original()).upbringing.game
+  twin = hallway.kept[hallway.place_of_open()]
+  original = hallway.kept[try hallway.place_of_original(twin)].upbringing.game
   age = hallway.opened().game.years.size + 1
   if age > original.years.size { return none }
   original.moves_at(age)
@@ -114,7 +115,7 @@ pub fn do_as_last_time(edit hallway: Hallway) {
   }
 
   moves = moves_last_time(hallway) else return
-  proof if hallway.original() is some(original) {
+  proof if hallway.kept.first_where(one => is_last_time(hallway, one)) is some(original) {
     theirs = original.upbringing.game
     the_listed_moves_are_made(
       ours,

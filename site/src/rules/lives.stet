@@ -16,7 +16,8 @@ pub spec fn is_in_order(lives: [Life]) -> Bool {
   }
 }
 
-// Only the years gone by count, and not the one that's being arranged.
+// Each life has its place in `hallway.kept`. Only the years gone by count, and not the one that's
+// being arranged.
 pub fn lives_in(hallway: Hallway) -> List<Life> {
   claim result.size == hallway.kept.size and is_in_order(result)
   claim every i, life in result {
@@ -39,16 +40,6 @@ pub proof fn a_copy_has_only_the_earlier_years(game: Game, age: Age, thing: Thin
   }
 
   later_years_change_nothing(game.years, age - 1)
-}
-
-// The childhood that this one was copied from, unless that has been painted over.
-pub fn original_of(lives: [Life], life: Life) -> read Life? {
-  claim (result is none) == every other in lives { life.kept.copied_from != other.kept.number }
-  claim if result is some(original) {
-    lives.has(original) and life.kept.copied_from == original.kept.number
-  }
-
-  lives.first_where(other => life.kept.copied_from == other.kept.number)
 }
 
 fn events_at(childhood: Childhood, age: Age) -> List<(Thing, Combination?)> {

@@ -1,5 +1,5 @@
 // What's on the child's mind. None of it is stored: it all follows from the memories so far.
-import ./combinations { Combination, Outcome }
+import ./combinations { Combination, Outcome, makes_frightening }
 import ./growth { Age }
 import ./meaning { Interest }
 import ./memory { Memory }
@@ -34,9 +34,8 @@ pub fn is_afraid_of(past: [Memory], thing: Thing) -> Bool {
   claim result == is_feared(past, thing)
 
   past.any(memory => {
-    cause = memory.combination else return false
-    :raises(worry) = cause.outcome else return false
-    worry.kind == :fear and cause.involves(thing) and not is_settled(past, worry)
+    worry = memory.worry() else return false
+    makes_frightening(worry, thing) and not is_settled(past, worry)
   })
 }
 

@@ -8,7 +8,7 @@ import ./farewell { calling_of_points }
 import ./hallway { Hallway }
 import ./house { Furniture, Home, Move }
 import ./last_time { do_as_last_time, moves_last_time }
-import ./lives { lives_in, original_of, parting_age }
+import ./lives { lives_in, parting_age }
 import ./model { Model }
 import ./samples { moves_from }
 import ./scrapbook { callings_seen, combinations_seen }
@@ -128,8 +128,9 @@ fn expect_alike(hallway: Hallway, plain: PlainHallway) {
     }
 
     from = if frame.from is some(from) and plain.numbers().has(from) { some(from) } else { none }
-    expect original_of(lives, life).map(original => Int(original.kept.number)) == from
-    original = original_of(lives, life) else continue
+    place = hallway.place_of_original(life.kept)
+    expect place.map(at => Int(lives[at].kept.number)) == from
+    original = lives[place else continue]
     theirs = plain.frame(original.kept.number).years
     is_different = List.filled_by(
       min(theirs.size, frame.years.size),

@@ -7,8 +7,8 @@ import ../art/hall { ChalkOutline, HallDoorway, HallWall, Welcoming }
 import ../play
 import ../rules/farewell { calling }
 import ../rules/growth { height_at }
-import ../rules/hallway as hallway_rules { Upbringing }
-import ../rules/lives { Life, lives_in, original_of, parting_age }
+import ../rules/hallway as hallway_rules { Hallway, Upbringing }
+import ../rules/lives { Life, lives_in, parting_age }
 import ./scrapbook { Scrapbook }
 
 pub view HallwayDoor() {
@@ -31,7 +31,7 @@ pub view HallwayView() {
     <div class="along">
       <ul class="doors" tabindex="-1" aria-label="Childhoods">
         for life in @lives key life.kept.number {
-          <Door life={life} parting={parting_line(@lives, life)}/>
+          <Door life={life} parting={parting_line(play.hallway, @lives, life)}/>
         }
         <li>
           <button class="plain" on.click={play.start_another()}>
@@ -48,8 +48,8 @@ pub view HallwayView() {
   </dialog.Dialog>
 }
 
-fn parting_line(lives: [Life], life: Life) -> Text? {
-  original = try original_of(lives, life)
+fn parting_line(hallway: Hallway, lives: [Life], life: Life) -> Text? {
+  original = lives[try hallway.place_of_original(life.kept)]
   age = parting_age(original.childhood, life.childhood)
     else return "Hasn't parted from No. {original.kept.number}"
   "Parts from No. {original.kept.number} at {age}"
