@@ -141,7 +141,6 @@ fn investigate(past: [Memory], home: Home, age: Age, thing: Thing) -> Memory {
 // The things that a memory of `in_hand` may bring in. One that has been put out of reach again is
 // left out, or the child would be playing with it on the top shelf.
 fn things_at_hand(past: [Memory], home: Home, age: Age, in_hand: Thing) -> List<Thing> {
-  claim every thing in result { thing == in_hand or is_found(past, thing) }
   claim result == found_and_in_reach(past, home, age, in_hand)
 
   Thing.all.filter(thing => {

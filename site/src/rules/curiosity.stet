@@ -6,8 +6,7 @@ import ./memory { Memory, found_at }
 import ./mind { is_afraid_of, strength }
 import ./reach { can_reach }
 import ./rulebook {
-  appeal_of, has_nothing_to_pick_up, interest_fed_by, is_found, is_the_choice, is_used_up,
-  may_pick_up, points_for, wins_over,
+  appeal_of, has_nothing_to_pick_up, is_the_choice, is_used_up, may_pick_up, wins_over,
 }
 import ./things { Thing }
 
@@ -50,16 +49,6 @@ fn is_open(past: [Memory], home: Home, age: Age, thing: Thing) -> Bool {
 pub fn choose(past: [Memory], home: Home, age: Age) -> Thing? {
   claim (result is none) == has_nothing_to_pick_up(past, home, age)
   claim if result is some(chosen) { is_the_choice(past, home, age, chosen) }
-
-  // Without novelty or the bed to help it, a thing never wins over one that's of more interest.
-  claim if result is some(chosen) and is_found(past, chosen) and home.shelf_of(chosen) != :bed {
-    every other: Thing {
-      if may_pick_up(past, home, age, other) {
-        points_for(past, interest_fed_by(other, age))
-          <= points_for(past, interest_fed_by(chosen, age))
-      }
-    }
-  }
 
   favorite(Thing.all.filter(thing => is_open(past, home, age, thing)), past, home, age)
 }

@@ -66,6 +66,8 @@ fn has_stalled(past: [Memory], age: Age, worry: Worry) -> Bool {
 }
 
 // An open worry is gone after the year if, and only if, the forecast was that it would lift.
+// `the_year_goes_as_foreseen` is the rule for the page, and says this of any game. This says it of
+// any childhood and any house, even one that's more than three moves away.
 pub proof fn a_promise_is_kept(childhood: Childhood, home: Home, worry: Worry) {
   require childhood.homes.size < last_age and open_worries(childhood.memories).has(worry)
   claim if childhood.next_year(home) returns coming and a_year_on(childhood, home) returns older {

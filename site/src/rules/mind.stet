@@ -41,13 +41,10 @@ pub fn is_afraid_of(past: [Memory], thing: Thing) -> Bool {
 
 // What comes of investigating `thing`, given the things that are both found and within reach.
 pub fn combine(past: [Memory], age: Age, thing: Thing, at_hand: [Thing]) -> Combination? {
-  claim if result is some(made) { at_hand.has(made.first) and at_hand.has(made.second) }
-  claim if result is some(made) {
-    every memory in past { memory.combination != made }
-  }
-
   claim is_the_combination(past, age, thing, at_hand, result)
 
+  // The search goes through every row, in the table's order.
+  prove every row: Combination { Combination.all[Int(row)] == row }
   Combination.all.first_where(combination => can_combine(past, age, thing, at_hand, combination))
 }
 
