@@ -147,8 +147,9 @@ proof fn no_worry_lifts_early(before: Childhood, after: Childhood, worry: Worry)
   if not is_worried(before.memories, worry) { return }
   at = after.memories.find_where(memory => came_to(memory, :settles(worry))) else return
 
-  // The thing that lifted it was one that the child was willing to pick up.
   (past, memory) = (after.memories[..at], after.memories[at])
+
+  // The thing that lifted it was one that the child was willing to pick up.
   prove may_pick_up(past, after.homes[memory.age - 1], memory.age, memory.thing)
   prove not is_used_up(past, memory.age, memory.thing) and fear_of(memory.thing) != worry
 }
